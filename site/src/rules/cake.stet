@@ -1,0 +1,113 @@
+// The cake on the plate, and the weight of what's gone from it.
+import json { Json }
+import ./knife { Knife }
+import ./piece { Grams, Piece, baked_grams, divide, weigh, weight, whole_cake }
+import ./plane { Motion, Point }
+import ./polygon
+
+// Pieces that are stuck together, and move as one. Only the knife parts them.
+pub data Chunk { pieces: List<Piece> }
+pub Chunk is Json
+
+pub fn Chunk.hull(self) -> List<Point> { polygon.hull(@pieces.flat_map(it => it.outline())) }
+
+pub fn Chunk.moved(self, motion: Motion) -> Chunk {
+  claim weight(result.pieces) == weight(@pieces)
+
+  Chunk { pieces: @pieces.map(it => it.moved(motion)) }
+}
+
+pub spec fn pieces_of(chunks: [Chunk]) -> [Piece] { chunks.flat_map(chunk => chunk.pieces) }
+
+pub spec fn weight_of(chunks: [Chunk]) -> Int { chunks.sum(chunk => weight(chunk.pieces)) }
+
+pub type Cake { pub readonly chunks: List<Chunk>, pub readonly eaten: Grams }
+  // Every gram that was baked is either on the plate or eaten.
+  claim weight_of(@chunks) + @eaten == baked_grams
+
+pub Cake is Json
+
+pub fn Cake.new() -> Cake {
+  claim result.eaten == 0
+
+  Cake { chunks: [Chunk { pieces: [whole_cake()] }], eaten: 0 }
+}
+
+pub fn Cake.pieces(self) -> List<Piece> {
+  claim identical(result, pieces_of(@chunks))
+  claim weight(result) + @eaten == baked_grams
+
+  var all = List<Piece>()
+  for i, chunk in @chunks {
+    invariant identical(all, pieces_of(@chunks[..i])) and weight(all) == weight_of(@chunks[..i])
+
+    all.extend(chunk.pieces)
+  }
+
+  all
+}
+
+// Weighs the pieces that are on the plate.
+pub fn Cake.remaining(self) -> Int {
+  claim result + @eaten == baked_grams
+
+  weigh(@pieces())
+}
+
+// What the knife would take out, and the cake that it would leave.
+pub data Cut { portion: List<Piece>, rest: Cake }
+
+pub fn Cake.cut(self, knife: Knife) -> Cut {
+  claim result.rest.eaten == @eaten + weight(result.portion)
+
+  (left_blade, right_blade) = knife.blades()
+  var kept = List<Chunk>(), portion = List<Piece>()
+  for i, chunk in @chunks {
+    invariant weight_of(kept) + weight(portion) == weight_of(@chunks[..i])
+
+    left = divide(chunk.pieces, left_blade)
+    right = divide(left.back, right_blade)
+    portion.extend(right.back)
+    keep(left.front, edit kept, edit portion)
+    keep(right.front, edit kept, edit portion)
+  }
+
+  Cut { rest: Cake { chunks: kept, eaten: @eaten + weigh(portion) }, portion }
+}
+
+// Keeps one side of a cut as a chunk. Its crumbs are eaten with the portion.
+fn keep(side: [Piece], edit kept: List<Chunk>, edit portion: List<Piece>) {
+  claim weight_of(kept) + weight(portion) == old (weight_of(kept) + weight(portion)) + weight(side)
+
+  var solid = List<Piece>()
+  for i, part in side {
+    invariant weight(solid) + weight(portion) == old weight(portion) + weight(side[..i])
+
+    if part.is_crumb() { portion.push(part) } else { solid.push(part) }
+  }
+
+  if not solid.is_empty() { kept.push(Chunk { pieces: solid }) }
+}
+
+pub fn Cake.move(edit self, index: Int, motion: Motion) {
+  require 0 <= index < @chunks.size
+
+  claim @eaten == old @eaten
+
+  @chunks[index] = @chunks[index].moved(motion)
+}
+
+// A year in the tin sticks all of the pieces together, just as they lie.
+pub fn Cake.matured(self) -> Cake {
+  claim identical(pieces_of(result.chunks), pieces_of(@chunks))
+  claim result.eaten == @eaten and result.chunks.size == 1
+
+  Cake { chunks: [Chunk { pieces: @pieces() }], eaten: @eaten }
+}
+
+// The chunk that's under a point, or else the nearest one within reach of it.
+pub fn Cake.chunk_near(self, at: Point, reach: F64) -> Int? {
+  distances = @chunks.map(chunk => polygon.distance_to(chunk.hull(), at))
+  nearest = try distances.min()
+  if nearest <= reach { distances.find(nearest) } else { none }
+}

@@ -1,0 +1,67 @@
+import math { pi }
+import ./helpers { Stroke, upright_strip }
+import ./plane { point, slide }
+
+fn weights(cake: Cake) -> List<Int> { cake.chunks.map(chunk => weigh(chunk.pieces)) }
+
+// By calculus, the part of the cake beyond x = 10 weighs 872.9 g, and that beyond 30 weighs 623.8
+// g.
+test "a strip weighs its share of the cake" {
+  expect weights(Cake().cut(upright_strip(0.0, 20)).rest) == [873, 873]
+  off_center = Cake().cut(upright_strip(20.0, 20))
+  expect weights(off_center.rest) == [624, 1127]
+  expect weigh(off_center.portion) == 249 and off_center.rest.eaten == 249
+}
+
+// The wedge is 11.42 degrees wide, which is 63.4 g of 2,000.
+test "a wedge from the middle leaves two chunks, since the knife goes on behind its tip" {
+  wedge = Knife { shape: :wedge, from: point(0.0, 0.0), to: point(0.0, 5.0), width: 20 }
+  expect wedge.wedge_degrees().is_near(11.42, 0.01)
+  cut = Cake().cut(wedge)
+  expect weights(cut.rest) == [1000, 937] and cut.rest.eaten == 63
+  expect cut.portion.all(it => it.outline().all(corner => corner.y > -1e-6))
+}
+
+test "a knife that misses takes nothing" {
+  cut = Cake().cut(upright_strip(120.0, 30))
+  expect cut.portion.is_empty() and cut.rest == Cake()
+}
+
+test "the knife cuts a chunk where it lies, and not where it was baked" {
+  var cake = Cake()
+  cake.move(0, slide(point(30.0, 0.0)))
+  expect weights(cake.cut(upright_strip(30.0, 20)).rest) == [873, 873]
+}
+
+test "a shaving that's too thin to stand is eaten as crumbs" {
+  once = Cake().cut(upright_strip(0.0, 20)).rest
+  expect once.cut(upright_strip(15.2, 10)).rest.chunks.size == 2
+  expect once.cut(upright_strip(16.0, 10)).rest.chunks.size == 3
+}
+
+test "only the knife's edges count as cut" {
+  expect whole_cake().cut_edges().is_empty()
+  expect Cake().cut(upright_strip(80.0, 20)).rest.pieces().map(it => it.cut_edges().size) == [1, 1]
+}
+
+test "a chunk can be picked from a little way off" {
+  cake = Cake().cut(upright_strip(0.0, 20)).rest
+  expect cake.chunk_near(point(50.0, 0.0), 5.0) == 0
+  expect cake.chunk_near(point(-7.0, 0.0), 5.0) == 1
+  expect cake.chunk_near(point(0.0, 0.0), 5.0) is none
+}
+
+test "after any cuts, each piece weighs about what its size says" (strokes: List<Stroke>) {
+  var cake = Cake(), eaten_area = 0.0
+  for stroke in strokes[..min(strokes.size, 6)] {
+    cut = cake.cut(stroke.knife())
+    eaten_area += cut.portion.sum(it => polygon.area(it.shape))
+    cake = cut.rest.matured()
+  }
+
+  left_area = cake.pieces().sum(it => polygon.area(it.shape))
+  expect (left_area + eaten_area).is_near(polygon.area(whole_cake().shape), 0.001)
+  for part in cake.pieces() {
+    expect F64(part.grams).is_near(2000.0 * polygon.area(part.shape) / (pi * 10_000.0), 3.0)
+  }
+}

@@ -1,0 +1,43 @@
+// The two cuts that free a portion.
+import ./plane { Line, Motion, Point, Segment, point }
+
+pub type Shape = strip | wedge
+
+pub const narrowest = 3
+pub const widest = 30
+pub type Width = Int where narrowest <= it <= widest
+
+// A wedge is as wide as a strip at this distance from its tip, so that the two weigh about the
+// same.
+const wedge_reach = 100.0
+
+// The portion runs along the line through `from` and `to`, and on past them across the whole cake.
+// A wedge has its tip at `from`.
+pub data Knife { shape: Shape, from: Point, to: Point, width: Width }
+
+// The portion is what's behind both of these lines.
+pub fn Knife.blades(self) -> (Line, Line) {
+  along = (@to - @from).normalize() else point(0.0, 1.0)
+  right = along.perpendicular()
+  match @shape {
+    :strip => {
+      middle = Line { through: @from, normal: right }
+      (middle.flipped().advanced(F64(@width) / 2.0), middle.advanced(F64(@width) / 2.0))
+    }
+    :wedge => {
+      (ahead, aside) = (along * wedge_reach, right * (F64(@width) / 2.0))
+      (
+        Segment { from: @from, to: @from + ahead - aside }.line(),
+        Segment { from: @from, to: @from + ahead + aside }.line().flipped(),
+      )
+    }
+  }
+}
+
+pub fn Knife.wedge_degrees(self) -> F64 {
+  2.0 * (F64(@width) / 2.0 / wedge_reach).atan().to_degrees()
+}
+
+pub fn Knife.moved(self, motion: Motion) -> Knife {
+  Knife { ..self, from: motion.apply(@from), to: motion.apply(@to) }
+}
