@@ -1,5 +1,7 @@
+import ./cake { Cake }
+import ./flaw { Flaw, worst }
 import ./knife { Knife, Shape, Width }
-import ./plane { point, polar }
+import ./plane { point, polar, slide }
 
 // A strip from top to bottom, with its middle at x.
 pub fn upright_strip(x: F64, width: Width) -> Knife {
@@ -13,3 +15,12 @@ pub fn Stroke.knife(self) -> Knife {
   from = point(F64(@x), F64(@y))
   Knife { shape: @shape, from, to: from + polar(F64(@degrees).to_radians(), 50.0), width: @width }
 }
+
+// Cuts an upright strip from a new cake, and slides the right-hand chunk from where it was.
+pub fn strip_and_slide(x: F64, width: Width, right: F64, down: F64) -> Cake {
+  var cake = Cake().cut(upright_strip(x, width)).rest
+  cake.move(0, slide(point(right, down)))
+  cake
+}
+
+pub fn worst_size(flaws: [Flaw]) -> Int { worst(flaws)?.tenths else 0 }
