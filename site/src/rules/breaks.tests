@@ -1,0 +1,58 @@
+import ./cake { Cake }
+import ./helpers { strip_and_slide, upright_strip, worst_size }
+import ./plane { point }
+
+// A box of icing, whose top rises 1 in 4 toward the right and whose bottom is level.
+const box = Topping {
+  loops: [[point(-40.0, -20.0), point(40.0, -40.0), point(40.0, 30.0), point(-40.0, 30.0)]],
+  cherries: [],
+}
+
+fn icing_sizes(cake: Cake) -> List<Int> {
+  in_icing(cake.pieces(), box).map(it => it.tenths).sorted()
+}
+
+expect icing_sizes(Cake()).is_empty()
+
+test "a level line closes up, and a sloping one is left with a jog" {
+  expect icing_sizes(strip_and_slide(0.0, 20, -20.0, 0.0)) == [50, 50]
+}
+
+test "sliding along the seam shares the jog between the lines" {
+  expect icing_sizes(strip_and_slide(0.0, 20, -20.0, 2.0)) == [20, 20, 30, 30]
+}
+
+test "a line whose other half was eaten has no partner" {
+  flaws = in_icing(strip_and_slide(40.0, 20, -20.0, 0.0).pieces(), box)
+  expect flaws.map(it => it.tenths) == [300, 300]
+  expect flaws.any(it => distance(it.at, point(30.0, -37.5)) < 1e-6)
+  expect flaws.any(it => distance(it.at, point(30.0, 30.0)) < 1e-6)
+}
+
+test "an old seam just behind a break doesn't excuse it" {
+  seamed = strip_and_slide(0.0, 4, -4.0, 0.0).matured()
+  expect icing_sizes(seamed.cut(upright_strip(10.0, 20)).rest) == [10, 10, 200, 200, 206, 206]
+}
+
+fn cherry_size(cake: Cake, cherries: List<Point>) -> Int {
+  worst_size(in_cherries(cake.pieces(), Topping { loops: [], cherries }))
+}
+
+fn closed() -> Cake { strip_and_slide(0.0, 20, -20.0, 0.0) }
+
+test "a cherry that's whole, or wholly eaten, is no flaw" {
+  expect cherry_size(closed(), [point(0.0, 0.0), point(19.5, 40.0)]) == 0
+}
+
+test "a lone half cherry measures its thinner side" {
+  expect cherry_size(closed(), [point(10.0, 0.0)]) == 90
+  expect cherry_size(closed(), [point(17.0, 0.0)]) == 20
+  expect cherry_size(closed(), [point(4.0, 0.0)]) == 30
+}
+
+test "halves of two different cherries can be partners" {
+  pair = [point(10.0, 0.0), point(-10.0, 25.0)]
+  expect cherry_size(closed(), pair) == 90
+  expect cherry_size(strip_and_slide(0.0, 20, -20.0, 21.0), pair) == 40
+  expect cherry_size(strip_and_slide(0.0, 20, -20.0, 25.0), pair) == 0
+}
