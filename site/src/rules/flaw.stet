@@ -21,8 +21,6 @@ pub fn measured(kind: Kind, at: Point, millimeters: F64) -> Flaw? {
   Flaw { kind, at, tenths }
 }
 
-pub fn Flaw.exceeds(self, tolerance_mm: Int) -> Bool { @tenths > 10 * tolerance_mm }
-
 pub fn worst(flaws: [Flaw]) -> Flaw? {
   claim (result is none) == flaws.is_empty()
   claim if result is some(found) {

@@ -1,0 +1,36 @@
+// What the neighbor looks for, how much she'll overlook, and what she objects to.
+import ./breaks
+import ./cake { Cake }
+import ./flaw { Flaw, Tenths, worst }
+import ./notches
+import ./topping { Topping }
+
+const first_tolerance = 60
+const last_tolerance = 20
+const tightening = 5
+
+// The largest flaw that she lets pass. She looks harder each year, up to a point.
+pub fn tolerance(year: Int) -> Tenths {
+  require year >= 1
+
+  max(first_tolerance - tightening * min(year - 1, 100), last_tolerance)
+}
+
+// Everything that's amiss with the cake, however small. Old seams count just as new ones do.
+pub fn inspect(cake: Cake, recipe: Int) -> List<Flaw> {
+  (pieces, topping) = (cake.pieces(), Topping(recipe))
+  notches.find(pieces) + breaks.in_icing(pieces, topping) + breaks.in_cherries(pieces, topping)
+}
+
+// The flaw that she points to, if she objects at all.
+pub fn objection(flaws: [Flaw], allowed: Tenths) -> Flaw? {
+  claim (result is none) == flaws.all(flaw => flaw.tenths <= allowed)
+  claim if result is some(found) {
+    found.tenths > allowed
+      and (any flaw in flaws { identical(flaw, found) })
+      and flaws.all(flaw => flaw.tenths <= found.tenths)
+  }
+
+  largest = try worst(flaws)
+  if largest.tenths > allowed { largest } else { none }
+}
