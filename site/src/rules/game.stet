@@ -1,0 +1,131 @@
+// The years of one game: eating, mending, handing the cake back, and getting it again.
+import json { Json }
+import ./cake { Cake, pieces_of, weight_of }
+import ./fitting { Grip, settle }
+import ./flaw { Flaw, Tenths }
+import ./knife { Knife }
+import ./neighbor
+import ./piece { baked_grams }
+import ./plane { Motion }
+
+// A portion has to weigh at least this many grams, and a year's portions at most `appetite`.
+pub const smallest_portion = 40
+pub const appetite = 200
+
+pub type Recipe = Int where 1 <= it <= 9999
+
+pub type Stage = carving | passed | caught(Flaw)
+pub Stage is Json
+
+pub type Refusal = too_small | too_large | not_carving
+
+// `album` has the cake as it was each time that it passed.
+pub type Game {
+  pub readonly recipe: Recipe,
+  pub readonly cake: Cake,
+  pub readonly album: List<Cake>,
+  pub readonly stage: Stage,
+}
+  claim 0 <= @cake.eaten - eaten_by(@album) <= appetite
+  // There's always some cake to hand back.
+  claim @cake.eaten < baked_grams
+  claim if @stage is :carving { eaten_by(@album) < baked_grams - appetite }
+  claim if @stage is :passed { not @album.is_empty() and @cake.eaten == eaten_by(@album) }
+
+pub Game is Json
+
+fn eaten_by(album: [Cake]) -> Int { album.last()?.eaten else 0 }
+
+pub fn Game.new(recipe: Recipe) -> Game {
+  Game { recipe, cake: Cake(), album: [], stage: :carving }
+}
+
+pub fn Game.year(self) -> Int {
+  if @stage is :passed { @album.size } else { @album.size + 1 }
+}
+
+pub fn Game.tolerance(self) -> Tenths { neighbor.tolerance(@year()) }
+
+// All that was eaten in the years when nobody noticed.
+pub fn Game.score(self) -> Int { eaten_by(@album) }
+
+// What's been eaten since the cake last passed.
+pub fn Game.helping(self) -> Int { @cake.eaten - @score() }
+
+pub fn Game.flaws(self) -> List<Flaw> { neighbor.inspect(@cake, @recipe) }
+
+// Once a year's appetite could finish the cake, the player has won.
+pub fn Game.is_won(self) -> Bool { @stage is :passed and @cake.eaten >= baked_grams - appetite }
+
+// Why a portion of this weight can't be eaten now, if it can't.
+pub fn Game.refusal(self, grams: Int) -> Refusal? {
+  if @stage is not :carving { return :not_carving }
+  if grams < smallest_portion { return :too_small }
+  if grams > appetite - @helping() { :too_large } else { none }
+}
+
+pub fn Game.eat(edit self, knife: Knife) {
+  claim if fails { identical(self, old self) }
+  claim if succeeds { @cake.eaten >= old @cake.eaten + smallest_portion }
+  claim identical(self, Game { ..old self, cake: @cake })
+
+  rest = @cake.cut(knife).rest
+  if @refusal(rest.eaten - @cake.eaten) is some(reason) { fail reason }
+  @cake = rest
+}
+
+// The cake can be rearranged and handed back only after something has been taken from it.
+pub fn Game.is_mending(self) -> Bool { @stage is :carving and @helping() > 0 }
+
+// Returns false, and changes nothing, if the chunk can't go there or anywhere near.
+pub fn Game.push(edit self, index: Int, wanted: Motion, grip: Grip) -> ignorable Bool {
+  claim @cake.eaten == old @cake.eaten
+  claim identical(self, Game { ..old self, cake: @cake })
+  claim if old @stage is not :carving { identical(self, old self) }
+
+  if not @is_mending() or not (0 <= index < @cake.chunks.size) { return false }
+  motion = settle(@cake, index, wanted, grip) else return false
+  @cake.move(index, motion)
+  true
+}
+
+pub fn Game.hand_back(edit self) {
+  spec allowed = old @tolerance()
+  claim identical(@cake, old @cake)
+  claim if not old @is_mending() { identical(self, old self) }
+  claim if old @is_mending() {
+    if neighbor.inspect(old @cake, old @recipe) returns flaws {
+      match @stage {
+        :carving => false
+        :passed => flaws.all(flaw => flaw.tenths <= allowed) and @score() == @cake.eaten
+        :caught(found) => {
+          found.tenths > allowed
+            and (any flaw in flaws { identical(flaw, found) })
+            and @score() == old @score()
+        }
+      }
+    }
+  }
+
+  if not @is_mending() { return }
+  if neighbor.objection(@flaws(), @tolerance()) is some(found) {
+    @stage = :caught(found)
+  } else {
+    @album.push(@cake)
+    @stage = :passed
+  }
+}
+
+pub fn Game.start_next_year(edit self) {
+  claim identical(pieces_of(@cake.chunks), pieces_of(old @cake.chunks))
+  claim @cake.eaten == old @cake.eaten and identical(@album, old @album)
+  claim if old @stage is :passed and not old @is_won() {
+    @stage is :carving
+  } else {
+    identical(self, old self)
+  }
+
+  if @stage is not :passed or @is_won() { return }
+  @cake = @cake.matured()
+  @stage = :carving
+}

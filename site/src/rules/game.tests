@@ -1,0 +1,86 @@
+import json
+import ./helpers { Stroke, upright_strip }
+import ./knife { Width }
+import ./piece { weigh }
+import ./plane { point, slide }
+
+// Eats an upright strip, and closes the gap. Through the middle, it weighs 12.73 g a millimeter.
+fn steal(edit game: Game, x: F64, width: Width) {
+  game.eat(upright_strip(x, width))
+  game.push(0, slide(point(-F64(width), 0.0)), :hand)
+}
+
+test "a neat theft passes and scores, and the same pieces come back stuck together" {
+  var game = Game(1)
+  steal(edit game, 0.0, 4)
+  expect game.helping() == 51 and game.score() == 0
+  left = game.cake.pieces()
+
+  game.hand_back()
+  expect game.stage == :passed and game.score() == 51 and game.year() == 1
+  game.start_next_year()
+  expect game.year() == 2 and game.tolerance() == 55 and game.helping() == 0
+  expect game.cake.pieces() == left and game.cake.chunks.size == 1
+}
+
+test "an open gap is caught, and that year's helping doesn't score" {
+  var game = Game(1)
+  game.eat(upright_strip(0.0, 10))
+  game.hand_back()
+  expect game.stage is :caught(_) and game.score() == 0 and game.cake.eaten == 127
+
+  caught = game
+  game.start_next_year()
+  expect game.eat(upright_strip(50.0, 5)) fails Refusal.not_carving
+  expect not game.push(0, slide(point(-10.0, 0.0)), :hand) and game == caught
+}
+
+test "an old seam that passed can fail once she looks harder" {
+  var game = Game(1)
+  steal(edit game, 0.0, 8)
+  game.hand_back()
+  expect game.stage == :passed
+  game.start_next_year()
+  expect neighbor.objection(game.flaws(), game.tolerance()) is some(Flaw { tenths: 60, .. })
+}
+
+test "a portion is from 40 g to what's left of the year's 200" {
+  var game = Game(1)
+  expect [39, 40, 200, 201].map(grams => game.refusal(grams))
+    == [:too_small, none, none, :too_large]
+  expect game.eat(upright_strip(0.0, 3)) fails Refusal.too_small
+  expect game.eat(upright_strip(0.0, 16)) fails Refusal.too_large
+  game.eat(upright_strip(0.0, 10))
+  expect game.refusal(73) is none and game.refusal(74) == :too_large
+}
+
+test "the cake can't be handed back untouched" {
+  var game = Game(1)
+  game.hand_back()
+  expect game == Game(1)
+}
+
+test "a saved game whose weights don't add up isn't read" {
+  text = json.encode(Game(1))
+  expect json.try_decode<Game>(text) == Game(1)
+  expect json.try_decode<Game>(text.replace(`"grams":2000`, `"grams":1999`)) is none
+}
+
+type Step = eat(Stroke) | steal(x: i8) | push(chunk: i8, x: i8, y: i8) | hand_back | next_year
+
+test "any game adds up, and reads back as it was saved" (steps: List<Step>) {
+  var game = Game(1)
+  for step in steps[..min(steps.size, 12)] {
+    match step {
+      :eat(stroke) => game.eat(stroke.knife()) catch Refusal(_) {}
+      :steal(x) => steal(edit game, F64(x) / 32.0, 4) catch Refusal(_) {}
+      :push(chunk, x, y) => game.push(chunk, slide(point(F64(x), F64(y))), :hand)
+      :hand_back => game.hand_back()
+      :next_year => game.start_next_year()
+    }
+
+    expect weigh(game.cake.pieces()) + game.score() + game.helping() == 2000
+  }
+
+  expect json.try_decode<Game>(json.encode(game)) == game
+}
