@@ -1,0 +1,36 @@
+// The canvas.
+import browser
+import ./picture/scene { Scene }
+import ./picture/textures { Textures }
+import ./play
+
+// The canvas has enough pixels for a dense screen, and CSS scales it down to fit.
+const pixels = 1400
+
+live scene = Scene { cake: play.game.cake }
+
+var baked: Textures? = none
+
+pub view Board() {
+  task bake {
+    restart on play.game.recipe
+
+    @baked = textures.bake(play.game.recipe, pixels)
+  }
+
+  task paint {
+    restart on @scene, @baked
+
+    await next_draw()
+    pen = document.element("canvas#board").get_context("2d") else return
+    scene.draw(pen, @scene, @baked else return)
+  }
+
+  <canvas
+    id="board"
+    width={pixels}
+    height={pixels}
+    role="img"
+    aria-label="The cake on its plate"
+  ></canvas>
+}

@@ -1,0 +1,15 @@
+// Everything that's on the table at one moment.
+import browser
+import ../rules/cake { Cake }
+import ../rules/fitting { table_reach }
+import ./drawing { Pen, start_over }
+import ./still_life { draw_pieces, draw_plate }
+import ./textures { Textures }
+
+pub data Scene { cake: Cake }
+
+pub fn draw(pen: Pen, scene: Scene, textures: Textures) {
+  start_over(pen, table_reach)
+  draw_plate(pen)
+  draw_pieces(pen, scene.cake.pieces(), textures)
+}
