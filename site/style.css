@@ -51,3 +51,22 @@ h1 em { color: var(--gold) }
   height: auto;
   touch-action: none;
 }
+
+.controls {
+  grid-area: controls;
+  align-self: center;
+  display: grid;
+  gap: 0.75rem;
+}
+
+.paper {
+  display: grid;
+  gap: 0.7rem;
+  padding: 1rem;
+  border-radius: 14px;
+  color: var(--ink);
+  background: var(--cream);
+  box-shadow: 0 6px 18px rgb(0 0 0 / 0.35);
+}
+
+.paper button.primary { min-height: 2.75rem; font-size: 1.05rem; font-weight: 600 }

@@ -1,13 +1,19 @@
 // The canvas.
 import browser
+import ./aim
+import ./picture/guides { Aim }
 import ./picture/scene { Scene }
 import ./picture/textures { Textures }
 import ./play
+import ./pointer
 
 // The canvas has enough pixels for a dense screen, and CSS scales it down to fit.
 const pixels = 1400
 
-live scene = Scene { cake: play.game.cake }
+live scene = Scene {
+  cake: play.game.cake,
+  aim: Aim { knife: aim.knife, portion: aim.portion, is_allowed: aim.refusal is none },
+}
 
 var baked: Textures? = none
 
@@ -32,5 +38,9 @@ pub view Board() {
     height={pixels}
     role="img"
     aria-label="The cake on its plate"
+    on.pointerdown={pointer.press(event)}
+    on.pointermove={pointer.move(event)}
+    on.pointerup={pointer.release(event)}
+    on.pointercancel={pointer.cancel()}
   ></canvas>
 }

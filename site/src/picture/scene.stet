@@ -3,13 +3,15 @@ import browser
 import ../rules/cake { Cake }
 import ../rules/fitting { table_reach }
 import ./drawing { Pen, start_over }
+import ./guides { Aim, draw_aim }
 import ./still_life { draw_pieces, draw_plate }
 import ./textures { Textures }
 
-pub data Scene { cake: Cake }
+pub data Scene { cake: Cake, aim: Aim? }
 
 pub fn draw(pen: Pen, scene: Scene, textures: Textures) {
   start_over(pen, table_reach)
   draw_plate(pen)
   draw_pieces(pen, scene.cake.pieces(), textures)
+  if scene.aim is some(aim) { draw_aim(pen, aim) }
 }

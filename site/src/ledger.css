@@ -1,0 +1,10 @@
+.ledger { grid-area: ledger; display: grid; gap: 0.5rem; font-variant-numeric: tabular-nums }
+
+.score { display: grid }
+.score strong { color: var(--gold); font: 600 2.75rem / 1.05 var(--font-heading) }
+
+dl { display: grid; gap: 0.2rem; margin: 0 }
+dl div { display: flex; justify-content: space-between; gap: 1rem }
+dt, .score span { color: #c9d6c4; font-weight: 400 }
+dd { margin: 0 }
+.total { padding-top: 0.25rem; border-top: 1px solid rgb(251 244 228 / 0.3) }

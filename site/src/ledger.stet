@@ -1,0 +1,21 @@
+// Where every gram has gone.
+import ./play
+import ./rules/piece { baked_grams }
+
+pub fn in_grams(grams: Int) -> Text { "{grams.with_commas()} g" }
+
+pub view Ledger() {
+  live game = play.game
+
+  <section class="ledger" aria-label="Ledger">
+    <div class="score">
+      <strong>{in_grams(@game.score())}</strong>
+      <span>"eaten unnoticed"</span>
+    </div>
+    <dl>
+      <div><dt>"Eaten this year"</dt><dd>{in_grams(@game.helping())}</dd></div>
+      <div><dt>"On the plate"</dt><dd>{in_grams(@game.cake.remaining())}</dd></div>
+      <div class="total"><dt>"As baked"</dt><dd>{in_grams(baked_grams)}</dd></div>
+    </dl>
+  </section>
+}

@@ -1,0 +1,47 @@
+// Draws what helps the player to aim.
+import browser
+import ../rules/fitting { table_reach }
+import ../rules/knife { Knife }
+import ../rules/piece { Piece }
+import ../rules/plane { Line, Point, origin }
+import ./drawing { Pen, circle, fill, line, outline, stroke }
+
+const gold = "#ffd166"
+const ink = "#35231a"
+
+// The knife, and the portion that it would take.
+pub data Aim { knife: Knife, portion: List<Piece>, is_allowed: Bool }
+
+pub fn draw_aim(pen: Pen, aim: Aim) {
+  outline(pen, aim.portion.map(it => it.outline()))
+  fill(pen, if aim.is_allowed { "rgb(255 209 102 / 0.5)" } else { "rgb(150 160 170 / 0.6)" })
+
+  pen.save()
+  circle(pen, origin, table_reach - 4.0)
+  pen.clip()
+  (left, right) = aim.knife.blades()
+  draw_blade(pen, left, 300.0)
+  draw_blade(pen, right.flipped(), if aim.knife.shape == :wedge { 0.0 } else { 300.0 })
+  pen.restore()
+
+  for at in [aim.knife.from, aim.knife.to] {
+    draw_handle(pen, at)
+    circle(pen, at, 1.5)
+    fill(pen, ink)
+  }
+}
+
+fn draw_blade(pen: Pen, blade: Line, behind: F64) {
+  along = blade.normal.perpendicular()
+  line(pen, [blade.through - along * behind, blade.through + along * 300.0])
+  stroke(pen, "rgb(53 35 26 / 0.75)", 0.9)
+  pen.set_line_dash([2.6, 2.2])
+  stroke(pen, "#fff6dc", 0.55)
+  pen.set_line_dash(List<F64>())
+}
+
+fn draw_handle(pen: Pen, at: Point) {
+  circle(pen, at, 6.0)
+  fill(pen, gold)
+  stroke(pen, ink, 0.8)
+}

@@ -1,0 +1,42 @@
+// What a player does and sees, in millimeters from the middle of the plate.
+import test_tabs { BrowserTab, TestColor, css, wait }
+
+fn to_pixels(tab: BrowserTab, millimeters: F64) -> F64 {
+  (millimeters + 140.0) / 280.0 * tab.bounding_box(css("#board")).width
+}
+
+pub fn point_at(tab: BrowserTab, x: F64, y: F64) {
+  tab.point_at(css("#board"), to_pixels(tab, x), to_pixels(tab, y))
+}
+
+pub fn finger_down(tab: BrowserTab, x: F64, y: F64, finger: Int = 1) {
+  tab.finger_down(css("#board"), to_pixels(tab, x), to_pixels(tab, y), finger: finger)
+}
+
+pub fn finger_move(tab: BrowserTab, x: F64, y: F64, finger: Int = 1) {
+  tab.finger_move(css("#board"), to_pixels(tab, x), to_pixels(tab, y), finger: finger)
+}
+
+pub fn drag(tab: BrowserTab, from: (F64, F64), to: (F64, F64)) {
+  point_at(tab, from.0, from.1)
+  tab.pointer_down()
+  point_at(tab, to.0, to.1)
+  tab.pointer_up()
+}
+
+pub fn color_at(tab: BrowserTab, x: F64, y: F64) -> TestColor {
+  wait(50ms)
+  tab.color_at(css("#board"), to_pixels(tab, x), to_pixels(tab, y))
+}
+
+pub type Sight = pale | cherry | cake
+
+// Icing and the plate are both pale.
+pub fn sight_at(tab: BrowserTab, x: F64, y: F64) -> Sight {
+  color = color_at(tab, x, y)
+  if color.b > 150 { return :pale }
+  if color.r > 150 and color.g < 70 { :cherry } else { :cake }
+}
+
+// The score, this year's helping, what's on the plate, and the weight as baked.
+pub fn ledger(tab: BrowserTab) -> List<Text> { tab.texts(css(".score strong, .ledger dd")) }

@@ -1,0 +1,14 @@
+.segmented { display: grid; grid-auto-flow: column; grid-auto-columns: 1fr; width: 100% }
+
+.width {
+  display: grid;
+  grid-template-columns: auto 1fr 3.4rem;
+  gap: 0.7rem;
+  align-items: center;
+  min-height: 2.25rem;
+}
+
+.width span { text-align: end; font-variant-numeric: tabular-nums }
+
+/* The hint keeps its height, so that the button under it stays still as the words change. */
+.hint { min-height: 2lh; color: var(--soft-ink); font-size: 0.875rem; line-height: 1.35 }
