@@ -5,7 +5,6 @@ import ./rules/game { Refusal }
 import ./rules/knife { Knife, Shape, narrowest, widest }
 import ./rules/piece { weigh }
 import ./rules/plane { Point, distance, point }
-import ./rules/polygon
 
 // The knife's handles stay this close to the middle of the plate, where they can be reached.
 const handle_reach = 130.0
@@ -15,12 +14,17 @@ const shortest_stroke = 10.0
 
 pub var knife = upright_on(play.game.cake)
 
+var wants_seconds = false
+
+// A year begins with the knife. After a portion, it's put down until it's asked for again.
+pub live is_cutting = play.game.can_eat() and (@wants_seconds or not play.game.is_mending())
+
 pub live portion = play.game.cake.cut(@knife).portion
 pub live grams = weigh(@portion)
 pub live refusal = play.game.refusal(@grams)
 
 fn upright_on(cake: Cake) -> Knife {
-  middle = polygon.center(polygon.hull(cake.pieces().flat_map(it => it.outline())))
+  middle = cake.center()
   Knife {
     shape: :strip,
     from: within_reach(middle - point(0.0, 110.0)),
@@ -31,7 +35,12 @@ fn upright_on(cake: Cake) -> Knife {
 
 fn within_reach(at: Point) -> Point { at * min(1.0, handle_reach / max(at.length(), 1.0)) }
 
-pub fn choose(shape: Shape) { @knife.shape = shape }
+pub fn choose(shape: Shape) {
+  @knife.shape = shape
+  @wants_seconds = play.game.is_mending()
+}
+
+pub fn put_down() { @wants_seconds = false }
 
 pub fn set_width(width: Int) { @knife.width = width.clamp(narrowest, widest) }
 
@@ -41,5 +50,6 @@ pub fn place(from: Point, to: Point) {
 }
 
 pub fn eat() {
-  play.eat(@knife) catch Refusal(_) {}
+  play.eat(@knife) catch Refusal(_) { return }
+  put_down()
 }

@@ -1,7 +1,8 @@
 // The canvas.
 import browser
 import ./aim
-import ./picture/guides { Aim }
+import ./mend
+import ./picture/guides { Aim, Grasp }
 import ./picture/scene { Scene }
 import ./picture/textures { Textures }
 import ./play
@@ -10,9 +11,16 @@ import ./pointer
 // The canvas has enough pixels for a dense screen, and CSS scales it down to fit.
 const pixels = 1400
 
-live scene = Scene {
-  cake: play.game.cake,
-  aim: Aim { knife: aim.knife, portion: aim.portion, is_allowed: aim.refusal is none },
+live scene = Scene { cake: mend.cake, aim: shown_aim(), grasp: shown_grasp() }
+
+fn shown_aim() -> Aim? {
+  if not aim.is_cutting { return none }
+  Aim { knife: aim.knife, portion: aim.portion, is_allowed: aim.refusal is none }
+}
+
+fn shown_grasp() -> Grasp? {
+  if aim.is_cutting or not play.game.is_mending() { return none }
+  Grasp { hull: mend.cake.chunks[mend.chosen].hull(), handle: mend.turn_handle }
 }
 
 var baked: Textures? = none
@@ -38,6 +46,7 @@ pub view Board() {
     height={pixels}
     role="img"
     aria-label="The cake on its plate"
+    style.cursor={pointer.cursor}
     on.pointerdown={pointer.press(event)}
     on.pointermove={pointer.move(event)}
     on.pointerup={pointer.release(event)}

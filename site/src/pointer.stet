@@ -1,27 +1,53 @@
-// Turns presses and drags on the canvas into moves of the knife.
+// Turns presses and drags on the canvas into moves of the knife, or of a chunk.
 import ./aim
+import ./mend
+import ./play
 import ./rules/fitting { table_reach }
 import ./rules/knife { Knife }
-import ./rules/plane { Point, Segment, distance, point }
+import ./rules/plane { Point, Segment, angle_between, distance, point, slide, turn_about }
 
-// How near a press has to be to a handle, in millimeters.
-const handle_slack = 13.0
+// How near a press has to be to a handle or a chunk, in millimeters.
+const slack = 12.0
 
-type Hold = new_stroke | knife_from | knife_to | whole_knife
+type Hold = new_stroke | knife_from | knife_to | whole_knife | chunk | turn_handle
 
 // `knife` is as it was at the press, so that an interrupted drag can put it back.
 data Drag { pointer: Int, hold: Hold, start: Point, knife: Knife }
 
 var drag: Drag? = none
+var hover: Hold? = none
+
+pub table cursor_for(hold: Hold?, is_dragging: Bool) -> Literal {
+  none              | _     => "default"
+  some(:new_stroke) | _     => "crosshair"
+  _                 | true  => "grabbing"
+  _                 | false => "grab"
+}
+
+pub live cursor = cursor_for(@drag?.hold else @hover, @drag is not none)
+
+// A key, a second finger or another tab can change what a drag was about.
+task end_stale_drag {
+  restart on play.game, aim.is_cutting
+
+  cancel()
+}
 
 fn position(event: PointerEvent) -> Point {
   (point(event.x / event.width, event.y / event.height) * 2.0 - 1.0) * table_reach
 }
 
+fn hold_at(at: Point) -> Hold? {
+  if aim.is_cutting { return hold_on_knife(at) }
+  if not play.game.is_mending() { return none }
+  if distance(at, mend.turn_handle) < slack { return :turn_handle }
+  if mend.cake.chunk_near(at, slack) is none { none } else { :chunk }
+}
+
 fn hold_on_knife(at: Point) -> Hold {
   knife = aim.knife
-  if distance(at, knife.to) < handle_slack { return :knife_to }
-  if distance(at, knife.from) < handle_slack { return :knife_from }
+  if distance(at, knife.to) < slack { return :knife_to }
+  if distance(at, knife.from) < slack { return :knife_from }
   off_line = Segment { from: knife.from, to: knife.to }.distance_to(at)
   if off_line < max(F64(knife.width) / 2.0, 6.0) { :whole_knife } else { :new_stroke }
 }
@@ -29,27 +55,41 @@ fn hold_on_knife(at: Point) -> Hold {
 pub fn press(event: PointerEvent) {
   if @drag is not none or event.button != 0 { return }
   start = position(event)
-  @drag = Drag { pointer: event.id, hold: hold_on_knife(start), start, knife: aim.knife }
+  hold = hold_at(start) else return
+  if hold == :chunk { mend.choose(mend.cake.chunk_near(start, slack) else return) }
+  @drag = Drag { pointer: event.id, hold, start, knife: aim.knife }
 }
 
 pub fn move(event: PointerEvent) {
-  held = @drag else return
-  if held.pointer != event.id { return }
-  at = position(event)
-  (from, to, shift) = (held.knife.from, held.knife.to, at - held.start)
-  match held.hold {
-    :new_stroke => aim.place(held.start, at)
+  if @drag is some(drag) {
+    if drag.pointer == event.id { follow(drag, position(event)) }
+  } else {
+    @hover = hold_at(position(event))
+  }
+}
+
+fn follow(drag: Drag, at: Point) {
+  (from, to, shift) = (drag.knife.from, drag.knife.to, at - drag.start)
+  match drag.hold {
+    :new_stroke => aim.place(drag.start, at)
     :knife_from => aim.place(from + shift, to)
     :knife_to => aim.place(from, to + shift)
     :whole_knife => aim.place(from + shift, to + shift)
+    :chunk => mend.hold(slide(shift))
+    :turn_handle => {
+      mend.hold(turn_about(mend.pivot, angle_between(drag.start - mend.pivot, at - mend.pivot)))
+    }
   }
 }
 
 pub fn release(event: PointerEvent) {
-  if @drag?.pointer == event.id { @drag = none }
+  if @drag?.pointer != event.id { return }
+  @drag = none
+  mend.let_go()
 }
 
 pub fn cancel() {
-  held = @drag.take() else return
-  aim.place(held.knife.from, held.knife.to)
+  ended = @drag.take() else return
+  aim.place(ended.knife.from, ended.knife.to)
+  mend.put_back()
 }

@@ -12,3 +12,6 @@
 
 /* The hint keeps its height, so that the button under it stays still as the words change. */
 .hint { min-height: 2lh; color: var(--soft-ink); font-size: 0.875rem; line-height: 1.35 }
+
+.turns { display: grid; grid-template-columns: 1fr 1fr; gap: 0.5rem }
+.undo { min-height: 2.75rem }

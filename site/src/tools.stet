@@ -1,5 +1,7 @@
 // The player's controls.
+import icons { Icon }
 import ./aim
+import ./mend
 import ./play
 import ./rules/game { appetite, smallest_portion }
 import ./rules/knife { Shape, narrowest, widest }
@@ -7,15 +9,28 @@ import ./rules/knife { Shape, narrowest, widest }
 pub view Tools() {
   <section class="paper tools" aria-label="Tools">
     <div class="segmented" role="group" aria-label="Tool">
-      <ShapeButton shape={:strip} label="Strip"/>
-      <ShapeButton shape={:wedge} label="Wedge"/>
+      <ShapeButton shape={:strip}><Icon name={icons.rectangle_vertical}/>"Strip"</ShapeButton>
+      <ShapeButton shape={:wedge}><Icon name={icons.triangle}/>"Wedge"</ShapeButton>
+      <button
+        aria-pressed={not aim.is_cutting}
+        disabled={not play.game.is_mending()}
+        on.click={aim.put_down()}
+      >
+        <Icon name={icons.hand}/>"Push"
+      </button>
     </div>
-    <Cutting/>
+    if aim.is_cutting { <Cutting/> } else { <Pushing/> }
   </section>
 }
 
-view ShapeButton(shape: Shape, label: Str) {
-  <button aria-pressed={aim.knife.shape == shape} on.click={aim.choose(shape)}>{label}</button>
+view ShapeButton(shape: Shape, children: view()) {
+  <button
+    aria-pressed={aim.is_cutting and aim.knife.shape == shape}
+    disabled={not play.game.can_eat()}
+    on.click={aim.choose(shape)}
+  >
+    children()
+  </button>
 }
 
 view Cutting() {
@@ -53,4 +68,17 @@ fn cutting_hint() -> Text {
       "Drag from the wedge's tip. It closes best if the tip is at the rim."
     _ => "Drag across the cake to aim. Pick a place where both sides of the cut look alike."
   }
+}
+
+view Pushing() {
+  <div class="turns">
+    <button on.click={mend.turn(-1.0)}><Icon name={icons.rotate_ccw}/>"Turn left"</button>
+    <button on.click={mend.turn(1.0)}><Icon name={icons.rotate_cw}/>"Turn right"</button>
+  </div>
+  <p class="hint">
+    "Drag a piece to close the gap, and slide it along the seam. Its gold knob turns it."
+  </p>
+  <button class="undo" disabled={not play.can_undo} on.click={play.undo_push()}>
+    <Icon name={icons.undo_2}/>"Undo"
+  </button>
 }

@@ -1,9 +1,9 @@
-// Draws what helps the player to aim.
+// Draws what helps the player to aim and to mend.
 import browser
 import ../rules/fitting { table_reach }
 import ../rules/knife { Knife }
 import ../rules/piece { Piece }
-import ../rules/plane { Line, Point, origin }
+import ../rules/plane { Line, Point, origin, polar }
 import ./drawing { Pen, circle, fill, line, outline, stroke }
 
 const gold = "#ffd166"
@@ -38,6 +38,22 @@ fn draw_blade(pen: Pen, blade: Line, behind: F64) {
   pen.set_line_dash([2.6, 2.2])
   stroke(pen, "#fff6dc", 0.55)
   pen.set_line_dash(List<F64>())
+}
+
+// The chunk that's chosen, with the handle that turns it.
+pub data Grasp { hull: List<Point>, handle: Point }
+
+pub fn draw_grasp(pen: Pen, grasp: Grasp) {
+  outline(pen, [grasp.hull])
+  stroke(pen, "rgb(255 209 102 / 0.85)", 0.55)
+
+  at = grasp.handle
+  draw_handle(pen, at)
+  pen.begin_path()
+  pen.arc(at.x, at.y, 3.0, 0.3, 5.0)
+  stroke(pen, ink, 0.9)
+  outline(pen, [[at + polar(5.0, 1.2), at + polar(5.0, 4.8), at + polar(5.85, 3.5)]])
+  fill(pen, ink)
 }
 
 fn draw_handle(pen: Pen, at: Point) {

@@ -47,6 +47,8 @@ pub fn Cake.pieces(self) -> List<Piece> {
   all
 }
 
+pub fn Cake.center(self) -> Point { polygon.center(Chunk { pieces: @pieces() }.hull()) }
+
 // Weighs the pieces that are on the plate.
 pub fn Cake.remaining(self) -> Int {
   claim result + @eaten == baked_grams

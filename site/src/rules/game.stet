@@ -64,6 +64,9 @@ pub fn Game.refusal(self, grams: Int) -> Refusal? {
   if grams > appetite - @helping() { :too_large } else { none }
 }
 
+// Whether there's room for another portion this year.
+pub fn Game.can_eat(self) -> Bool { @refusal(smallest_portion) is none }
+
 pub fn Game.eat(edit self, knife: Knife) {
   claim if fails { identical(self, old self) }
   claim if succeeds { @cake.eaten >= old @cake.eaten + smallest_portion }

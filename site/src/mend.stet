@@ -1,0 +1,51 @@
+// Which chunk is chosen, and where it's being held.
+import ./play
+import ./rules/cake { Cake }
+import ./rules/fitting { settle, table_reach }
+import ./rules/plane { Motion, Point, origin, point, slide, turn_about }
+import ./rules/polygon
+
+var choice = 0
+pub live chosen = @choice % play.game.cake.chunks.size
+
+// Where a drag wants the chosen chunk. The game itself changes only when it's let go.
+var held: Motion? = none
+
+// The cake as it's seen, which includes a drag that's under way.
+pub live cake = with_drag(@held)
+
+live resting_hull = play.game.cake.chunks[@chosen].hull()
+pub live pivot = polygon.center(@resting_hull)
+pub live turn_handle = on_table((@held else Motion {}).apply(resting_handle()))
+
+fn with_drag(wanted: Motion?) -> Cake {
+  var game = copy play.game
+  if wanted is some(motion) { game.push(@chosen, motion, :hand) }
+  game.cake
+}
+
+// The handle sticks out on the side that's away from the rest of the cake.
+fn resting_handle() -> Point {
+  outward = (@pivot - play.game.cake.center()).normalize() else point(1.0, 0.0)
+  extent = @resting_hull.map(corner => (corner - @pivot).dot(outward)).max() else 0.0
+  @pivot + outward * (extent + 17.0)
+}
+
+fn on_table(at: Point) -> Point { at.map(it => it.clamp(8.0 - table_reach, table_reach - 8.0)) }
+
+pub fn choose(index: Int) { @choice = index }
+
+// Where there's no room, the chunk waits at the last place that had some.
+pub fn hold(wanted: Motion) {
+  if settle(play.game.cake, @chosen, wanted, :hand) is not none { @held = wanted }
+}
+
+pub fn let_go() {
+  if @held.take() is some(wanted) { play.push(@chosen, wanted, :hand) }
+}
+
+pub fn put_back() { @held = none }
+
+pub fn turn(degrees: F64) {
+  play.push(@chosen, turn_about(@pivot, degrees.to_radians()), :key)
+}

@@ -1,0 +1,74 @@
+import test_tabs { BrowserTab, open_tab }
+import ./player { drag, finger_down, finger_move, ledger, point_at, sight_at }
+
+with test_tabs
+
+// This leaves a gap from x = -5 to x = 5.
+fn after_eating() -> BrowserTab {
+  tab = open_tab("/")
+  tab.click("Eat 127 g")
+  tab
+}
+
+fn is_open(tab: BrowserTab) -> Bool { sight_at(tab, 0.0, 25.0) == :pale }
+
+test "a half that's shoved across closes the gap and goes no farther, and Undo puts it back" {
+  tab = after_eating()
+  expect is_open(tab) and tab.is_disabled("Undo")
+  drag(tab, (50.0, 0.0), (20.0, 0.0))
+  expect not is_open(tab)
+  expect sight_at(tab, 87.0, 0.0) == :cake and sight_at(tab, 93.0, 0.0) == :pale
+
+  tab.click("Undo")
+  expect is_open(tab) and tab.is_disabled("Undo")
+  expect ledger(tab) == ["0 g", "127 g", "1,873 g", "2,000 g"]
+}
+
+test "the half that's pressed is the one that moves" {
+  tab = after_eating()
+  drag(tab, (-50.0, 0.0), (-40.0, 0.0))
+  expect sight_at(tab, -97.0, 0.0) == :pale and sight_at(tab, 97.0, 0.0) == :cake
+}
+
+test "turning clockwise, by the handle or the button, opens the top of the gap" {
+  tab = after_eating()
+  expect sight_at(tab, 9.0, -75.0) == :cake
+  drag(tab, (117.0, 0.0), (117.0, 10.0))
+  expect sight_at(tab, 9.0, -75.0) == :pale
+  tab.click("Undo")
+  expect sight_at(tab, 9.0, -75.0) == :cake
+  for _ in 0..8 { tab.click("Turn right") }
+  expect sight_at(tab, 9.0, -75.0) == :pale
+}
+
+test "a drag that's interrupted leaves the chunk where it was" {
+  tab = after_eating()
+  finger_down(tab, 50.0, 0.0)
+  finger_move(tab, 40.0, 0.0)
+  expect not is_open(tab)
+  tab.cancel_touch()
+  expect is_open(tab) and tab.is_disabled("Undo")
+}
+
+test "a second finger neither takes over a drag nor ends it" {
+  tab = after_eating()
+  finger_down(tab, 50.0, 0.0)
+  finger_down(tab, -50.0, 0.0, finger: 2)
+  finger_move(tab, -80.0, 0.0, finger: 2)
+  tab.finger_up(finger: 2)
+  finger_move(tab, 40.0, 0.0)
+  tab.finger_up()
+  expect not is_open(tab) and sight_at(tab, -97.0, 0.0) == :cake
+}
+
+test "a second helping comes out of the same appetite, and can't be undone" {
+  tab = after_eating()
+  drag(tab, (50.0, 0.0), (40.0, 0.0))
+  tab.click("Strip")
+  drag(tab, (-80.0, 30.0), (80.0, 30.0))
+  expect tab.is_visible("Even you couldn't. You have room for 73 g this year.")
+  tab.type("Width", "5")
+  tab.click("Eat 58 g")
+  expect ledger(tab) == ["0 g", "185 g", "1,815 g", "2,000 g"]
+  expect tab.is_disabled("Undo") and tab.is_disabled("Strip")
+}
