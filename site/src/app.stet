@@ -1,4 +1,5 @@
 import ./board { Board }
+import ./gauges { Gauges }
 import ./ledger { Ledger }
 import ./tools { Tools }
 
@@ -11,6 +12,7 @@ view Page() {
     <Board/>
     <div class="controls">
       <Tools/>
+      <section class="paper" aria-label="The neighbor"><Gauges/></section>
     </div>
   </main>
 }

@@ -3,15 +3,17 @@ import browser
 import ./aim
 import ./mend
 import ./picture/guides { Aim, Grasp }
+import ./picture/marks { Mark }
 import ./picture/scene { Scene }
 import ./picture/textures { Textures }
 import ./play
 import ./pointer
+import ./readings { in_millimeters, risk_of }
 
 // The canvas has enough pixels for a dense screen, and CSS scales it down to fit.
 const pixels = 1400
 
-live scene = Scene { cake: mend.cake, aim: shown_aim(), grasp: shown_grasp() }
+live scene = Scene { cake: mend.cake, aim: shown_aim(), grasp: shown_grasp(), marks: shown_marks() }
 
 fn shown_aim() -> Aim? {
   if not aim.is_cutting { return none }
@@ -21,6 +23,15 @@ fn shown_aim() -> Aim? {
 fn shown_grasp() -> Grasp? {
   if aim.is_cutting or not play.game.is_mending() { return none }
   Grasp { hull: mend.cake.chunks[mend.chosen].hull(), handle: mend.turn_handle }
+}
+
+fn shown_marks() -> List<Mark> {
+  if not readings.are_shown { return [] }
+  readings.marks.map(it => Mark {
+    at: it.at,
+    label: in_millimeters(it.tenths),
+    is_fatal: risk_of(it.tenths) == :now,
+  })
 }
 
 var baked: Textures? = none

@@ -40,3 +40,6 @@ pub fn sight_at(tab: BrowserTab, x: F64, y: F64) -> Sight {
 
 // The score, this year's helping, what's on the plate, and the weight as baked.
 pub fn ledger(tab: BrowserTab) -> List<Text> { tab.texts(css(".score strong, .ledger dd")) }
+
+// The worst notch, break in the icing and half cherry.
+pub fn gauges(tab: BrowserTab) -> List<Text> { tab.texts(css(".gauge .size")) }

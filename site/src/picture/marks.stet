@@ -1,0 +1,32 @@
+// Rings the flaws that matter, and says how large they are.
+import browser
+import ../rules/fitting { table_reach }
+import ../rules/plane { Point, point }
+import ./drawing { Pen, circle, fill, stroke }
+
+const ring_radius = 7.5
+
+// A flaw that isn't fatal will be next year.
+pub data Mark { at: Point, label: Text, is_fatal: Bool }
+
+pub fn draw_mark(pen: Pen, mark: Mark) {
+  color = if mark.is_fatal { "#e01b33" } else { "#ffb020" }
+  circle(pen, mark.at, ring_radius)
+  stroke(pen, "rgb(255 255 255 / 0.9)", 2.0)
+  stroke(pen, color, 1.1)
+
+  // The label goes on whichever side has room for it.
+  pen.font = "600 5px system-ui, sans-serif"
+  width = pen.measure_text(mark.label).width + 4.5
+  offset = ring_radius + 1.5 + width / 2.0
+  has_room = mark.at.x + offset + width / 2.0 < table_reach
+  middle = mark.at + point(if has_room { offset } else { -offset }, 0.0)
+  pen.begin_path()
+  pen.round_rect(middle.x - width / 2.0, middle.y - 4.0, width, 8.0, 4.0)
+  fill(pen, "#fffaf0")
+  stroke(pen, color, 0.6)
+  pen.fill_style = if mark.is_fatal { "#b3202f" } else { "#7a4a00" }
+  pen.text_align = :center
+  pen.text_baseline = :middle
+  pen.fill_text(mark.label, middle.x, middle.y + 0.3)
+}
