@@ -5,6 +5,7 @@
 :root {
   --font-heading: "Iowan Old Style", "Palatino Linotype", Palatino, Georgia, "Liberation Serif", serif;
   --radius: 10px;
+  --tools-height: 13.5rem;
   --cloth: #17392e;
   --cream: #fbf4e4;
   --gold: #e6c06a;

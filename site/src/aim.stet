@@ -42,6 +42,11 @@ pub fn choose(shape: Shape) {
 
 pub fn put_down() { @wants_seconds = false }
 
+pub fn reset() {
+  @knife = upright_on(play.game.cake)
+  put_down()
+}
+
 pub fn set_width(width: Int) { @knife.width = width.clamp(narrowest, widest) }
 
 pub fn place(from: Point, to: Point) {

@@ -1,7 +1,9 @@
 import ./board { Board }
 import ./gauges { Gauges }
 import ./ledger { Ledger }
+import ./outcome { NextStep, Outcome }
 import ./tools { Tools }
+import ./visit
 
 view Page() {
   <main class="game light">
@@ -11,8 +13,11 @@ view Page() {
     <Ledger/>
     <Board/>
     <div class="controls">
-      <Tools/>
-      <section class="paper" aria-label="The neighbor"><Gauges/></section>
+      if visit.phase == :carving { <Tools/> } else { <Outcome/> }
+      <section class="paper" aria-label="Inspection">
+        <Gauges/>
+        <NextStep/>
+      </section>
     </div>
   </main>
 }

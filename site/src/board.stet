@@ -9,11 +9,19 @@ import ./picture/textures { Textures }
 import ./play
 import ./pointer
 import ./readings { in_millimeters, risk_of }
+import ./visit
 
 // The canvas has enough pixels for a dense screen, and CSS scales it down to fit.
 const pixels = 1400
 
-live scene = Scene { cake: mend.cake, aim: shown_aim(), grasp: shown_grasp(), marks: shown_marks() }
+live scene = Scene {
+  cake: mend.cake,
+  aim: shown_aim(),
+  grasp: shown_grasp(),
+  marks: shown_marks(),
+  glass: visit.glass,
+  accused: if visit.phase is :caught(flaw) { flaw.at } else { none },
+}
 
 fn shown_aim() -> Aim? {
   if not aim.is_cutting { return none }
@@ -26,7 +34,7 @@ fn shown_grasp() -> Grasp? {
 }
 
 fn shown_marks() -> List<Mark> {
-  if not readings.are_shown { return [] }
+  if not readings.are_shown or visit.phase != :carving { return [] }
   readings.marks.map(it => Mark {
     at: it.at,
     label: in_millimeters(it.tenths),

@@ -1,11 +1,11 @@
 // Where every gram has gone.
-import ./play
 import ./rules/piece { baked_grams }
+import ./visit
 
 pub fn in_grams(grams: Int) -> Text { "{grams.with_commas()} g" }
 
 pub view Ledger() {
-  live game = play.game
+  live game = visit.game
 
   <section class="ledger" aria-label="Ledger">
     <div class="score">

@@ -1,7 +1,7 @@
 // The game that's being played. Pushes can be undone, and nothing else can.
 import extra/undo { History }
 import ./rules/fitting { Grip }
-import ./rules/game { Game }
+import ./rules/game { Game, Recipe }
 import ./rules/knife { Knife }
 import ./rules/plane { Motion }
 
@@ -23,3 +23,15 @@ pub fn push(index: Int, wanted: Motion, grip: Grip) {
 }
 
 pub fn undo_push() { @pushes.undo(edit @game) }
+
+pub fn hand_back() {
+  @game.hand_back()
+  @pushes.clear()
+}
+
+pub fn start_next_year() { @game.start_next_year() }
+
+pub fn start_over(recipe: Recipe) {
+  @game = Game(recipe)
+  @pushes.clear()
+}

@@ -43,3 +43,17 @@ pub fn ledger(tab: BrowserTab) -> List<Text> { tab.texts(css(".score strong, .le
 
 // The worst notch, break in the icing and half cherry.
 pub fn gauges(tab: BrowserTab) -> List<Text> { tab.texts(css(".gauge .size")) }
+
+// Hands the cake back, and waits for the verdict.
+pub fn hand_back(tab: BrowserTab) {
+  tab.set_reduced_motion(true)
+  tab.click(css(".hand-back"))
+  wait(2s)
+}
+
+// Eats the 127 g strip that the knife starts on, and gets away with it.
+pub fn pass_first_year(tab: BrowserTab) {
+  tab.click("Eat 127 g")
+  drag(tab, (50.0, 0.0), (35.0, 0.0))
+  hand_back(tab)
+}

@@ -11,7 +11,9 @@
 .width span { text-align: end; font-variant-numeric: tabular-nums }
 
 /* The hint keeps its height, so that the button under it stays still as the words change. */
-.hint { min-height: 2lh; color: var(--soft-ink); font-size: 0.875rem; line-height: 1.35 }
+.hint { min-height: 2lh; margin: 0; color: var(--soft-ink); font-size: 0.875rem; line-height: 1.35 }
 
 .turns { display: grid; grid-template-columns: 1fr 1fr; gap: 0.5rem }
 .undo { min-height: 2.75rem }
+
+.tools { min-height: var(--tools-height); align-content: space-between }

@@ -2,19 +2,34 @@
 import browser
 import ../rules/cake { Cake }
 import ../rules/fitting { table_reach }
+import ../rules/plane { Point }
 import ./drawing { Pen, start_over }
 import ./guides { Aim, Grasp, draw_aim, draw_grasp }
+import ./inspection { draw_accusation, draw_glass }
 import ./marks { Mark, draw_mark }
 import ./still_life { draw_pieces, draw_plate }
 import ./textures { Textures }
 
-pub data Scene { cake: Cake, aim: Aim?, grasp: Grasp?, marks: List<Mark> }
+pub data Scene {
+  cake: Cake,
+  aim: Aim?,
+  grasp: Grasp?,
+  marks: List<Mark>,
+  glass: Point?,
+  accused: Point?,
+}
 
 pub fn draw(pen: Pen, scene: Scene, textures: Textures) {
   start_over(pen, table_reach)
-  draw_plate(pen)
-  draw_pieces(pen, scene.cake.pieces(), textures)
+  draw_table(pen, scene, textures)
   if scene.grasp is some(grasp) { draw_grasp(pen, grasp) }
   if scene.aim is some(aim) { draw_aim(pen, aim) }
   for mark in scene.marks { draw_mark(pen, mark) }
+  if scene.glass is some(at) { draw_glass(pen, at, () => draw_table(pen, scene, textures)) }
+  if scene.accused is some(at) { draw_accusation(pen, at) }
+}
+
+fn draw_table(pen: Pen, scene: Scene, textures: Textures) {
+  draw_plate(pen)
+  draw_pieces(pen, scene.cake.pieces(), textures)
 }

@@ -1,0 +1,87 @@
+// The neighbor's visit. Her verdict is settled at once, and kept back while she looks the cake
+// over.
+import ./aim
+import ./play
+import ./readings
+import ./rules/flaw { Flaw, Kind }
+import ./rules/game { Game, Recipe }
+import ./rules/plane { Point, point }
+
+const glide_ms = 450.0
+const stare = 350ms
+
+pub type Phase = carving | inspecting | passed | won | caught(Flaw)
+
+var before_verdict: Game? = none
+var lens = point(0.0, 0.0)
+
+// The game as far as the player has been told.
+pub live game = @before_verdict else play.game
+
+pub live phase: Phase = match play.game.stage {
+  :carving => :carving
+  _ if @before_verdict is not none => :inspecting
+  :caught(flaw) => :caught(flaw)
+  :passed => if play.game.is_won() { :won } else { :passed }
+}
+
+// Where her magnifying glass is, if it's out.
+pub live glass: Point? = match @phase {
+  :inspecting => @lens
+  :caught(flaw) => flaw.at
+  else => none
+}
+
+pub action hand_back() {
+  skip if running
+
+  if not play.game.is_mending() { return }
+  @before_verdict = play.game
+  play.hand_back()
+  @lens = point(95.0, 70.0)
+  for stop in stops() {
+    await glide_to(stop)
+    await sleep(stare)
+  }
+
+  @before_verdict = none
+}
+
+// She looks at the middle, and then at the worst flaw of each kind, with the very worst last.
+fn stops() -> List<Point> {
+  closest_calls = Kind.all.filter_map(kind => readings.worst_of(kind)).sorted_by(it => it.tenths)
+  [play.game.cake.center()] + closest_calls.map(it => it.at)
+}
+
+fn glide_to(target: Point) {
+  if Window.matches_media("(prefers-reduced-motion: reduce)") {
+    @lens = target
+    return
+  }
+
+  from = @lens
+  start = await Window.next_frame()
+  loop {
+    progress = min((await Window.next_frame() - start) / glide_ms, 1.0)
+    @lens = from.mix(target, progress * progress * (3.0 - 2.0 * progress))
+    if progress == 1.0 { return }
+  }
+}
+
+pub fn next_year() {
+  if @phase != :passed { return }
+  play.start_next_year()
+  aim.reset()
+}
+
+pub fn start_over(recipe: Recipe) {
+  hand_back.stop()
+  @before_verdict = none
+  play.start_over(recipe)
+  aim.reset()
+}
+
+// Picks any recipe but the one that's on the plate.
+pub fn bake_another() {
+  start_over((play.game.recipe + Random.below(9998)) % 9999 + 1)
+}

@@ -1,0 +1,67 @@
+import test_tabs { css, open_tab, wait }
+import ./player { color_at, drag, gauges, hand_back, ledger, pass_first_year, sight_at }
+
+with test_tabs
+
+test "the cake can't be handed back until something has been eaten" {
+  tab = open_tab("/")
+  expect tab.is_disabled("Hand it back")
+  tab.double_click("Eat 127 g")
+  expect tab.is_enabled("Hand it back anyway") and ledger(tab)[1] == "127 g"
+}
+
+test "a mended cake passes, and comes back just as it was, to a stricter neighbor" {
+  tab = open_tab("/")
+  pass_first_year(tab)
+  expect tab.is_visible("You ate 127 g in 1 year, and nobody's the wiser.")
+  expect tab.is_visible("Next year she'll overlook up to 5.5 mm, old seams included.")
+  expect ledger(tab) == ["127 g", "0 g", "1,873 g", "2,000 g"]
+  spots = [(87.0, 0.0), (93.0, 0.0), (-30.0, 20.0), (57.0, 1.0), (-97.0, 0.0)]
+  before = spots.map(((x, y)) => color_at(tab, x, y))
+
+  tab.double_click("On to year 2")
+  expect spots.map(((x, y)) => color_at(tab, x, y)) == before
+  expect tab.is_visible("She overlooks up to 5.5 mm") and gauges(tab)[1] == "3.5 mm"
+  expect ledger(tab) == ["127 g", "0 g", "1,873 g", "2,000 g"]
+}
+
+test "nothing moves, and nothing is given away, while she looks" {
+  tab = open_tab("/")
+  tab.set_frame_rate(4)
+  tab.click("Eat 127 g")
+  drag(tab, (50.0, 0.0), (35.0, 0.0))
+  tab.double_click("Hand it back")
+  drag(tab, (50.0, 0.0), (80.0, 0.0))
+  expect tab.is_visible("Hold your breath…") and ledger(tab)[0] == "0 g"
+  wait(6s)
+  expect tab.is_visible("She took it back as whole") and gauges(tab)[0] == "0.0 mm"
+}
+
+// The slice leaves a flat at x = 85, whose middle is the barest place.
+test "she rings the flaw that she objects to, and says what it is" {
+  tab = open_tab("/")
+  tab.type("Width", "30")
+  drag(tab, (100.0, -60.0), (100.0, 60.0))
+  tab.click("Eat 68 g")
+  hand_back(tab)
+  expect tab.texts(css(".outcome > *")) == [
+    "Caught in year 1",
+    "She's pointing at a notch that measures 30+ mm.",
+    "You didn't get away with a gram.",
+  ]
+  for (x, y) in [(76.0, 0.0), (94.0, 0.0), (85.0, -9.0)] { expect sight_at(tab, x, y) == :cherry }
+}
+
+test "the year that she notices doesn't score, and the same cake can be tried again" {
+  tab = open_tab("/")
+  pass_first_year(tab)
+  tab.click("On to year 2")
+  tab.click(css(".tools .primary"))
+  hand_back(tab)
+  expect tab.is_visible("Caught in year 2")
+  expect tab.is_visible("You ate 127 g in 1 year before anyone noticed.")
+  expect ledger(tab) == ["127 g", "127 g", "1,746 g", "2,000 g"]
+
+  tab.click("Same cake again")
+  expect ledger(tab) == ["0 g", "0 g", "2,000 g", "2,000 g"] and tab.is_enabled("Eat 127 g")
+}
