@@ -2,6 +2,7 @@ import ./board { Board }
 import ./gauges { Gauges }
 import ./ledger { Ledger }
 import ./outcome { NextStep, Outcome }
+import ./portrait { Neighbor }
 import ./tools { Tools }
 import ./visit
 
@@ -13,6 +14,7 @@ view Page() {
     <Ledger/>
     <Board/>
     <div class="controls">
+      <Neighbor/>
       if visit.phase == :carving { <Tools/> } else { <Outcome/> }
       <section class="paper" aria-label="Inspection">
         <Gauges/>
