@@ -8,3 +8,4 @@ dl div { display: flex; justify-content: space-between; gap: 1rem }
 dt, .score span { color: #c9d6c4; font-weight: 400 }
 dd { margin: 0 }
 .total { padding-top: 0.25rem; border-top: 1px solid rgb(251 244 228 / 0.3) }
+.best { margin: 0; color: var(--gold) }

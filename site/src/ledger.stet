@@ -1,4 +1,5 @@
 // Where every gram has gone.
+import ./play
 import ./rules/piece { baked_grams }
 import ./visit
 
@@ -17,5 +18,8 @@ pub view Ledger() {
       <div><dt>"On the plate"</dt><dd>{in_grams(@game.cake.remaining())}</dd></div>
       <div class="total"><dt>"As baked"</dt><dd>{in_grams(baked_grams)}</dd></div>
     </dl>
+    if play.earlier_best > 0 {
+      <p class="best">"Your best is {in_grams(max(play.earlier_best, @game.score()))}"</p>
+    }
   </section>
 }

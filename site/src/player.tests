@@ -45,7 +45,7 @@ pub fn ledger(tab: BrowserTab) -> List<Text> { tab.texts(css(".score strong, .le
 pub fn gauges(tab: BrowserTab) -> List<Text> { tab.texts(css(".gauge .size")) }
 
 // Hands the cake back, and waits for the verdict.
-pub fn hand_back(tab: BrowserTab) {
+pub fn get_verdict(tab: BrowserTab) {
   tab.set_reduced_motion(true)
   tab.click(css(".hand-back"))
   wait(2s)
@@ -55,5 +55,5 @@ pub fn hand_back(tab: BrowserTab) {
 pub fn pass_first_year(tab: BrowserTab) {
   tab.click("Eat 127 g")
   drag(tab, (50.0, 0.0), (35.0, 0.0))
-  hand_back(tab)
+  get_verdict(tab)
 }

@@ -1,5 +1,5 @@
 import test_tabs { css, open_tab }
-import ./player { hand_back, pass_first_year }
+import ./player { get_verdict, pass_first_year }
 
 with test_tabs
 
@@ -13,7 +13,7 @@ test "her face and her words follow the verdict" {
   tab.click("On to year 2")
   expect tab.has_text(css("q"), "Do you like my new spectacles?")
   tab.click(css(".tools .primary"))
-  hand_back(tab)
+  get_verdict(tab)
   expect tab.name_of(css("figure svg")) == "Mrs. Pruitt looks aghast"
   expect tab.has_text(css(".outcome"), "icing")
     and tab.has_text(css("q"), "That icing doesn't meet!")

@@ -1,5 +1,5 @@
 import test_tabs { css, open_tab, wait }
-import ./player { color_at, drag, gauges, hand_back, ledger, pass_first_year, sight_at }
+import ./player { color_at, drag, gauges, get_verdict, ledger, pass_first_year, sight_at }
 
 with test_tabs
 
@@ -43,7 +43,7 @@ test "she rings the flaw that she objects to, and says what it is" {
   tab.type("Width", "30")
   drag(tab, (100.0, -60.0), (100.0, 60.0))
   tab.click("Eat 68 g")
-  hand_back(tab)
+  get_verdict(tab)
   expect tab.texts(css(".outcome > *")) == [
     "Caught in year 1",
     "She's pointing at a notch that measures 30+ mm.",
@@ -57,7 +57,7 @@ test "the year that she notices doesn't score, and the same cake can be tried ag
   pass_first_year(tab)
   tab.click("On to year 2")
   tab.click(css(".tools .primary"))
-  hand_back(tab)
+  get_verdict(tab)
   expect tab.is_visible("Caught in year 2")
   expect tab.is_visible("You ate 127 g in 1 year before anyone noticed.")
   expect ledger(tab) == ["127 g", "127 g", "1,746 g", "2,000 g"]

@@ -1,0 +1,72 @@
+import test_tabs { css, open_tab, wait }
+import ./player { drag, finger_down, finger_move, gauges, get_verdict, ledger, pass_first_year }
+
+with test_tabs
+
+test "a reload keeps what was eaten, and where the pieces were pushed" {
+  tab = open_tab("/")
+  tab.click("Eat 127 g")
+  drag(tab, (50.0, 0.0), (35.0, 0.0))
+  tab.reload()
+  expect ledger(tab) == ["0 g", "127 g", "1,873 g", "2,000 g"]
+  expect gauges(tab) == ["0.0 mm", "3.5 mm", "0.0 mm"] and tab.is_enabled("Hand it back")
+}
+
+test "a reload while she looks doesn't escape her verdict" {
+  tab = open_tab("/")
+  tab.click("Eat 127 g")
+  tab.click("Hand it back anyway")
+  tab.reload()
+  expect tab.is_visible("Caught in year 1")
+}
+
+test "the best score outlasts a worse game, a new cake and a reload" {
+  tab = open_tab("/")
+  expect tab.count(css(".best")) == 0
+  pass_first_year(tab)
+  tab.click("On to year 2")
+  for again in ["Bake another", "Same cake again"] {
+    tab.click(css(".tools .primary"))
+    get_verdict(tab)
+    tab.click(again)
+  }
+
+  tab.reload()
+  expect tab.texts(css(".best")) == ["Your best is 127 g"] and ledger(tab)[0] == "0 g"
+}
+
+test "when another tab hands the cake back, a drag here ends and can't undo that" {
+  tab = open_tab("/")
+  tab.click("Eat 127 g")
+  drag(tab, (50.0, 0.0), (50.0, 20.0))
+  finger_down(tab, 50.0, 20.0)
+  finger_move(tab, 40.0, 0.0)
+
+  other = open_tab("/")
+  get_verdict(other)
+  tab.finger_up()
+  wait(100ms)
+  expect tab.is_visible("Caught in year 1") and other.is_visible("Caught in year 1")
+  expect gauges(tab) == gauges(other)
+
+  other.click("Same cake again")
+  other.click("Eat 127 g")
+  wait(100ms)
+  expect tab.is_disabled("Undo")
+}
+
+test "a damaged save starts a new game" {
+  tab = open_tab("/")
+  tab.click("Eat 127 g")
+  text = tab.stored(:local, "game") else panic("nothing was saved")
+  tab.store(:local, "game", text.replace(`"eaten":127`, `"eaten":27`))
+  tab.reload()
+  expect ledger(tab) == ["0 g", "0 g", "2,000 g", "2,000 g"]
+}
+
+test "the game goes on when it can't be saved" {
+  tab = open_tab("/")
+  tab.set_storage_full(true)
+  pass_first_year(tab)
+  expect ledger(tab)[0] == "127 g"
+}
