@@ -1,3 +1,4 @@
+import ./album { Album }
 import ./board { Board }
 import ./gauges { Gauges }
 import ./ledger { Ledger }
@@ -21,5 +22,6 @@ view Page() {
         <NextStep/>
       </section>
     </div>
+    <Album/>
   </main>
 }

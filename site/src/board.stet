@@ -42,7 +42,7 @@ fn shown_marks() -> List<Mark> {
   })
 }
 
-var baked: Textures? = none
+pub var baked: Textures? = none
 
 pub view Board() {
   task bake {

@@ -4,8 +4,10 @@
 .score strong { color: var(--gold); font: 600 2.75rem / 1.05 var(--font-heading) }
 
 dl { display: grid; gap: 0.2rem; margin: 0 }
-dl div { display: flex; justify-content: space-between; gap: 1rem }
+dl div { display: flex; align-items: baseline; justify-content: space-between; gap: 1rem }
 dt, .score span { color: #c9d6c4; font-weight: 400 }
 dd { margin: 0 }
 .total { padding-top: 0.25rem; border-top: 1px solid rgb(251 244 228 / 0.3) }
 .best { margin: 0; color: var(--gold) }
+
+.year { margin: 0; font-size: 0.85rem; font-weight: 600; letter-spacing: 0.14em; text-transform: uppercase }

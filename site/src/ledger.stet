@@ -9,6 +9,7 @@ pub view Ledger() {
   live game = visit.game
 
   <section class="ledger" aria-label="Ledger">
+    <h2 class="year">"Year {@game.year()}"</h2>
     <div class="score">
       <strong>{in_grams(@game.score())}</strong>
       <span>"eaten unnoticed"</span>

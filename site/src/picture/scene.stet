@@ -33,3 +33,10 @@ fn draw_table(pen: Pen, scene: Scene, textures: Textures) {
   draw_plate(pen)
   draw_pieces(pen, scene.cake.pieces(), textures)
 }
+
+// The cake by itself, in the middle of a small canvas.
+pub fn draw_keepsake(pen: Pen, cake: Cake, textures: Textures) {
+  start_over(pen, 114.0)
+  pen.translate(-cake.center().x, -cake.center().y - 4.0)
+  draw_pieces(pen, cake.pieces(), textures)
+}

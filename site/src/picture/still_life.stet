@@ -1,7 +1,7 @@
 // Draws the plate, and pieces of cake on it.
 import browser
 import math { tau }
-import ../rules/piece { Piece, is_crust }
+import ../rules/piece { Piece, baked_radius, is_crust }
 import ../rules/plane { Point, point, polar }
 import ../rules/polygon
 import ./drawing { Pen, circle, fill, follow, outline, oval, stroke }
@@ -26,6 +26,10 @@ pub fn draw_plate(pen: Pen) {
   circle(pen, plate_center, plate_radius - 15.0)
   fill(pen, "#efe8d9")
   stroke(pen, "#dfd5c0", 0.8)
+
+  // The cake left this ring when it was whole.
+  circle(pen, drop, baked_radius - 0.5)
+  stroke(pen, "rgb(170 120 50 / 0.2)", 1.2)
   for i in 0..16 { draw_holly(pen, tau * F64(i) / 16.0) }
 }
 

@@ -1,0 +1,28 @@
+import test_tabs { css, open_tab, wait }
+import ./player { drag, get_verdict, ledger, pass_first_year }
+
+with test_tabs
+
+test "each year that passes adds its picture and its helping" {
+  tab = open_tab("/")
+  expect tab.count(css(".album li")) == 0 and tab.texts(css(".year")) == ["Year 1"]
+  pass_first_year(tab)
+  tab.click("On to year 2")
+  expect tab.texts(css(".year")) == ["Year 2"]
+
+  // The cake is 190 mm across by now, so a level strip of 4 mm is 48 g.
+  tab.type("Width", "4")
+  drag(tab, (-80.0, 0.0), (80.0, 0.0))
+  tab.click("Eat 48 g")
+  drag(tab, (0.0, -50.0), (0.0, -40.0))
+  get_verdict(tab)
+  expect tab.texts(css(".album span, .album strong")) == ["Year 1", "127 g", "Year 2", "48 g"]
+  expect ledger(tab) == ["175 g", "0 g", "1,825 g", "2,000 g"]
+
+  tab.reload()
+  wait(50ms)
+  picture = css(".album li:last-child canvas")
+  middle = tab.bounding_box(picture).width / 2.0
+  expect tab.color_at(picture, middle, middle).a == 255
+  expect tab.color_at(picture, 3.0, 3.0).a == 0
+}
