@@ -1,13 +1,11 @@
 // Where the knife is held, and what it would take from there.
 import ./play
 import ./rules/cake { Cake }
+import ./rules/fitting { within_reach }
 import ./rules/game { Refusal }
 import ./rules/knife { Knife, Shape, narrowest, widest }
 import ./rules/piece { weigh }
-import ./rules/plane { Point, distance, point }
-
-// The knife's handles stay this close to the middle of the plate, where they can be reached.
-const handle_reach = 130.0
+import ./rules/plane { Point, Segment, distance, point, turn_about }
 
 // The handles stay this far apart, so that they always give a direction.
 const shortest_stroke = 10.0
@@ -33,8 +31,6 @@ fn upright_on(cake: Cake) -> Knife {
   }
 }
 
-fn within_reach(at: Point) -> Point { at * min(1.0, handle_reach / max(at.length(), 1.0)) }
-
 pub fn choose(shape: Shape) {
   @knife.shape = shape
   @wants_seconds = play.game.is_mending()
@@ -52,6 +48,19 @@ pub fn set_width(width: Int) { @knife.width = width.clamp(narrowest, widest) }
 pub fn place(from: Point, to: Point) {
   (start, end) = (within_reach(from), within_reach(to))
   if distance(start, end) >= shortest_stroke { @knife = Knife { ..@knife, from: start, to: end } }
+}
+
+// Moves the knife from where it was without turning it, as far as both of its handles can go.
+pub fn carry(start: Knife, shift: Point) {
+  by_from = within_reach(start.from + shift) - start.from
+  by_both = within_reach(start.to + by_from) - start.to
+  place(start.from + by_both, start.to + by_both)
+}
+
+pub fn turn(degrees: F64) {
+  middle = Segment { from: @knife.from, to: @knife.to }.middle()
+  turned = @knife.moved(turn_about(middle, degrees.to_radians()))
+  place(turned.from, turned.to)
 }
 
 pub fn eat() {

@@ -1,6 +1,7 @@
 import ./album { Album }
 import ./board { Board }
 import ./gauges { Gauges }
+import ./keys
 import ./ledger { Ledger }
 import ./outcome { NextStep, Outcome }
 import ./portrait { Neighbor }
@@ -8,7 +9,7 @@ import ./tools { Tools }
 import ./visit
 
 view Page() {
-  <main class="game light">
+  <main class="game light" on.keydown={keys.press(event)}>
     <header>
       <h1>"The " <em>"Untouched"</em> " Fruitcake"</h1>
     </header>

@@ -1,8 +1,8 @@
 // Which chunk is chosen, and where it's being held.
 import ./play
 import ./rules/cake { Cake }
-import ./rules/fitting { settle, table_reach }
-import ./rules/plane { Motion, Point, origin, point, slide, turn_about }
+import ./rules/fitting { settle, within_reach }
+import ./rules/plane { Motion, Point, point, slide, turn_about }
 import ./rules/polygon
 
 var choice = 0
@@ -16,7 +16,7 @@ pub live cake = with_drag(@held)
 
 live resting_hull = play.game.cake.chunks[@chosen].hull()
 pub live pivot = polygon.center(@resting_hull)
-pub live turn_handle = on_table((@held else Motion {}).apply(resting_handle()))
+pub live turn_handle = within_reach((@held else Motion {}).apply(resting_handle()))
 
 fn with_drag(wanted: Motion?) -> Cake {
   var game = copy play.game
@@ -31,8 +31,6 @@ fn resting_handle() -> Point {
   @pivot + outward * (extent + 17.0)
 }
 
-fn on_table(at: Point) -> Point { at.map(it => it.clamp(8.0 - table_reach, table_reach - 8.0)) }
-
 pub fn choose(index: Int) { @choice = index }
 
 // Where there's no room, the chunk waits at the last place that had some.
@@ -45,6 +43,8 @@ pub fn let_go() {
 }
 
 pub fn put_back() { @held = none }
+
+pub fn nudge(shift: Point) { play.push(@chosen, slide(shift), :key) }
 
 pub fn turn(degrees: F64) {
   play.push(@chosen, turn_about(@pivot, degrees.to_radians()), :key)

@@ -17,14 +17,16 @@ data Drag { pointer: Int, hold: Hold, start: Point, knife: Knife }
 var drag: Drag? = none
 var hover: Hold? = none
 
-pub table cursor_for(hold: Hold?, is_dragging: Bool) -> Literal {
+pub live is_dragging = @drag is not none
+
+table cursor_for(hold: Hold?, is_dragging: Bool) -> Literal {
   none              | _     => "default"
   some(:new_stroke) | _     => "crosshair"
   _                 | true  => "grabbing"
   _                 | false => "grab"
 }
 
-pub live cursor = cursor_for(@drag?.hold else @hover, @drag is not none)
+pub live cursor = cursor_for(@drag?.hold else @hover, @is_dragging)
 
 // A key, a second finger or another tab can change what a drag was about.
 task end_stale_drag {
@@ -74,7 +76,7 @@ fn follow(drag: Drag, at: Point) {
     :new_stroke => aim.place(drag.start, at)
     :knife_from => aim.place(from + shift, to)
     :knife_to => aim.place(from, to + shift)
-    :whole_knife => aim.place(from + shift, to + shift)
+    :whole_knife => aim.carry(drag.knife, shift)
     :chunk => mend.hold(slide(shift))
     :turn_handle => {
       mend.hold(turn_about(mend.pivot, angle_between(drag.start - mend.pivot, at - mend.pivot)))

@@ -48,6 +48,7 @@ view Cutting() {
       max={widest}
       aria-valuetext={@width_text}
       value={Int(aim.knife.width)}
+      on.keydown={if event.key.starts_with("Arrow") { event.stop_propagation() }}
       on.input={aim.set_width(value)}
     />
     <span>{@width_text}</span>

@@ -7,6 +7,11 @@ import ./polygon
 // The table is a square that reaches this far each way from the middle of the plate.
 pub const table_reach = 140.0
 
+// The nearest place where a handle would be wholly on the table.
+pub fn within_reach(at: Point) -> Point {
+  at.map(it => it.clamp(8.0 - table_reach, table_reach - 8.0))
+}
+
 // The crust's edges are shorter than this, so only a cut counts as a face.
 const shortest_face = 12.0
 

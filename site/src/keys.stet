@@ -1,0 +1,62 @@
+// The keyboard. The same keys move the knife or the chosen chunk, whichever is in hand.
+import widgets/shortcuts { Command, Keys }
+import ./aim
+import ./mend
+import ./play
+import ./pointer
+import ./rules/plane { Point, point }
+
+pub table Order | keys: Keys | label: Str {
+  strip         | "s"        | "Cut a strip"
+  wedge         | "w"        | "Cut a wedge"
+  push          | "p"        | "Push the pieces"
+  next_piece    | "n"        | "Choose the next piece"
+  narrower      | "["        | "Narrower"
+  wider         | "]"        | "Wider"
+  left          | "left"     | "Move left"
+  right         | "right"    | "Move right"
+  up            | "up"       | "Move up"
+  down          | "down"     | "Move down"
+  turn_left     | "q"        | "Turn left"
+  turn_right    | "e"        | "Turn right"
+  undo          | "mod+z"    | "Undo a push"
+}
+
+pub live commands = Order.all.map(id => Command { id, label: id.label, keys: id.keys })
+
+var listener = shortcuts.Listener()
+
+pub fn press(event: KeyEvent) {
+  if play.game.stage != :carving { return }
+  if pointer.is_dragging {
+    if event.key == "Escape" { pointer.cancel() }
+  } else if @listener.press(event, @commands) is some(order) {
+    run(order)
+  }
+}
+
+fn run(order: Order) {
+  match order {
+    :strip => aim.choose(:strip)
+    :wedge => aim.choose(:wedge)
+    :push => aim.put_down()
+    :next_piece => mend.choose(mend.chosen + 1)
+    :narrower => aim.set_width(aim.knife.width - 1)
+    :wider => aim.set_width(aim.knife.width + 1)
+    :left => nudge(point(-1.0, 0.0))
+    :right => nudge(point(1.0, 0.0))
+    :up => nudge(point(0.0, -1.0))
+    :down => nudge(point(0.0, 1.0))
+    :turn_left => turn(-1.0)
+    :turn_right => turn(1.0)
+    :undo => play.undo_push()
+  }
+}
+
+fn nudge(shift: Point) {
+  if aim.is_cutting { aim.carry(aim.knife, shift) } else { mend.nudge(shift) }
+}
+
+fn turn(degrees: F64) {
+  if aim.is_cutting { aim.turn(degrees) } else { mend.turn(degrees) }
+}

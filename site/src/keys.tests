@@ -1,0 +1,58 @@
+import test_tabs { BrowserTab, css, open_tab }
+import ./player { gauges, get_verdict, point_at, sight_at }
+
+with test_tabs
+
+fn press_times(tab: BrowserTab, key: Str, count: Int) {
+  for _ in 0..count { tab.press(key) }
+}
+
+test "a wedge can be cut, closed and handed back with the keyboard" {
+  tab = open_tab("/")
+  tab.press("w")
+  press_times(tab, "[", 4)
+  tab.press_in("Eat 84 g", "enter")
+
+  // The wedge is 3.4 degrees wide, so sliding alone leaves it open at the far end.
+  press_times(tab, "left", 8)
+  expect tab.is_visible("Hand it back anyway")
+  press_times(tab, "e", 3)
+  press_times(tab, "left", 8)
+  expect tab.count(css(".risk-safe")) == 3
+  get_verdict(tab)
+  expect tab.is_visible("She took it back as whole") and tab.is_focused("On to year 2")
+}
+
+test "an arrow moves the chosen chunk by a millimeter, and Undo takes back one press" {
+  tab = open_tab("/")
+  tab.click("Eat 127 g")
+  press_times(tab, "left", 3)
+  expect gauges(tab)[0] == "7.0 mm"
+  tab.press("n")
+  press_times(tab, "left", 2)
+  expect gauges(tab)[0] == "9.0 mm"
+  tab.press("ctrl+z")
+  expect gauges(tab)[0] == "8.0 mm"
+}
+
+// At 30 mm from the middle, the cake is 191 mm across.
+test "the arrows move the knife, unless the slider has the focus" {
+  tab = open_tab("/")
+  press_times(tab, "right", 30)
+  expect tab.is_visible("Eat 121 g")
+  tab.press_in("Width", "right")
+  expect tab.is_visible("11 mm")
+}
+
+test "Escape drops a drag, and other keys wait until it's over" {
+  tab = open_tab("/")
+  tab.click("Eat 127 g")
+  point_at(tab, 50.0, 0.0)
+  tab.pointer_down()
+  point_at(tab, 40.0, 0.0)
+  tab.press("n")
+  expect gauges(tab)[0] == "0.0 mm"
+  tab.press("escape")
+  tab.pointer_up()
+  expect gauges(tab)[0] == "10.0 mm" and sight_at(tab, 0.0, 25.0) == :pale
+}
