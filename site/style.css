@@ -8,6 +8,7 @@
   --tools-height: 13.5rem;
   --cloth: #17392e;
   --cream: #fbf4e4;
+  --sage: #c9d6c4;
   --gold: #e6c06a;
   --ink: #35231a;
   --soft-ink: #6d5848;
@@ -23,20 +24,24 @@
     var(--cloth);
   display: grid;
   grid-template:
+    ". board controls" 1fr
     "title board controls" auto
     "ledger board controls" auto
-    "album board controls" 1fr
-    / minmax(12.5rem, 15rem) minmax(0, calc(100dvh - 2rem)) minmax(20rem, 22rem);
-  gap: 1rem 1.25rem;
+    "album board controls" auto
+    ". board controls" 1fr
+    / 16.5rem minmax(0, calc(100dvh - 2rem)) minmax(20rem, 22rem);
+  gap: 0.9rem 0.75rem;
   align-items: start;
   justify-content: center;
   min-height: 100dvh;
-  padding: 1rem 1.5rem;
+  padding: 0 1.5rem;
 }
 
-.game > header { grid-area: title }
+.game > header { grid-area: title; display: grid; gap: 0.6rem }
+.game > header > p { margin: 0; color: var(--sage) }
 
 h1 {
+  margin: 0;
   color: var(--cream);
   font-size: 2.1rem;
   font-weight: 600;
@@ -71,3 +76,33 @@ h1 em { color: var(--gold) }
 }
 
 .paper button.primary { min-height: 2.75rem; font-size: 1.05rem; font-weight: 600 }
+
+/* On a tablet, the title goes above the cake, and the ledger and the album below it. */
+@media (max-width: 1099px) {
+  .game {
+    grid-template:
+      "title controls" auto
+      "board controls" auto
+      "album ledger" 1fr
+      / minmax(0, max(100dvh - 10rem, 22rem)) 22rem;
+    padding-block: 1rem;
+  }
+}
+
+/* On a phone, the tools come right under the cake, and Mrs. Pruitt talks above it. */
+@media (max-width: 719px) {
+  .game {
+    grid-template: "title" "neighbor" "board" "tools" "inspection" "ledger" "album" 1fr / minmax(0, 30rem);
+    gap: 0.6rem;
+    padding: 0.75rem 0.6rem;
+    --tools-height: 12.5rem;
+  }
+
+  h1 { font-size: 1.6rem }
+  .game > header > p { display: none }
+  .controls { display: contents }
+  .controls > figure { grid-area: neighbor }
+  .paper { padding: 0.75rem; gap: 0.5rem }
+  .tools, .outcome { grid-area: tools }
+  .inspection { grid-area: inspection; margin-bottom: 0.6rem }
+}

@@ -5,7 +5,7 @@ p {
   padding: 0.8rem;
   border: 1px dashed rgb(251 244 228 / 0.3);
   border-radius: 10px;
-  color: #c9d6c4;
+  color: var(--sage);
   font: italic 0.95rem / 1.3 var(--font-heading);
 }
 

@@ -5,9 +5,9 @@
 
 dl { display: grid; gap: 0.2rem; margin: 0 }
 dl div { display: flex; align-items: baseline; justify-content: space-between; gap: 1rem }
-dt, .score span { color: #c9d6c4; font-weight: 400 }
+dt, .score span { color: var(--sage); font-weight: 400 }
 dd { margin: 0 }
 .total { padding-top: 0.25rem; border-top: 1px solid rgb(251 244 228 / 0.3) }
 .best { margin: 0; color: var(--gold) }
 
-.year { margin: 0; font-size: 0.85rem; font-weight: 600; letter-spacing: 0.14em; text-transform: uppercase }
+.year { margin: 0.4rem 0 -0.3rem; font-size: 0.85rem; font-weight: 600; letter-spacing: 0.14em; text-transform: uppercase }

@@ -49,3 +49,9 @@ q { font: italic 1.02rem / 1.22 var(--font-heading) }
 
 @keyframes scan { from { translate: -3px 1px } to { translate: 2px 1px } }
 @keyframes shudder { to { translate: 3px 0 } }
+
+@media (max-width: 719px) {
+  figure { grid-template-columns: 4.5rem 1fr }
+  figcaption { min-height: 5.25rem; padding-block: 0.3rem }
+  q { font-size: 0.92rem }
+}

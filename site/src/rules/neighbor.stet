@@ -5,9 +5,9 @@ import ./flaw { Flaw, Tenths, worst }
 import ./notches
 import ./topping { Topping }
 
-const first_tolerance = 60
-const last_tolerance = 20
-const tightening = 5
+pub const first_tolerance = 60
+pub const last_tolerance = 20
+pub const tightening = 5
 
 // The largest flaw that she lets pass. She looks harder each year, up to a point.
 pub fn tolerance(year: Int) -> Tenths {
