@@ -1,4 +1,5 @@
 // Where the knife is held, and what it would take from there.
+import ./picture/mouthful { Mouthful }
 import ./play
 import ./rules/cake { Cake }
 import ./rules/fitting { within_reach }
@@ -6,6 +7,8 @@ import ./rules/game { Refusal }
 import ./rules/knife { Knife, Shape, narrowest, widest }
 import ./rules/piece { weigh }
 import ./rules/plane { Point, Segment, distance, point, turn_about }
+import ./sounds
+import ./tween { tween }
 
 // The handles stay this far apart, so that they always give a direction.
 const shortest_stroke = 10.0
@@ -13,6 +16,9 @@ const shortest_stroke = 10.0
 pub var knife = upright_on(play.game.cake)
 
 var wants_seconds = false
+
+// The portion that has just been taken, for as long as it's being chewed.
+pub var mouthful: Mouthful? = none
 
 // A year begins with the knife. After a portion, it's put down until it's asked for again.
 pub live is_cutting = play.game.can_eat() and (@wants_seconds or not play.game.is_mending())
@@ -64,6 +70,22 @@ pub fn turn(degrees: F64) {
 }
 
 pub fn eat() {
+  bite = Mouthful {
+    portion: @portion,
+    along: (@knife.to - @knife.from).normalize_or_zero(),
+    progress: 0.0,
+  }
+
   play.eat(@knife) catch Refusal(_) { return }
   put_down()
+  chew(bite)
+}
+
+action chew(bite: Mouthful) {
+  restart if running
+
+  sounds.make(:munch)
+  @mouthful = bite
+  await tween(900ms, progress => @mouthful = Mouthful { ..bite, progress })
+  @mouthful = none
 }

@@ -63,3 +63,12 @@ test "a drag that the browser takes over puts the knife back" {
   tab.cancel_touch()
   expect tab.is_enabled("Eat 127 g")
 }
+
+test "the portion lingers while it's chewed, and is then gone" {
+  tab = open_tab("/")
+  tab.set_frame_rate(10)
+  tab.click("Eat 127 g")
+  expect sight_at(tab, 0.0, 25.0) == :cake
+  wait(1200ms)
+  expect sight_at(tab, 0.0, 25.0) == :pale
+}

@@ -19,6 +19,7 @@ live scene = Scene {
   aim: shown_aim(),
   grasp: shown_grasp(),
   marks: shown_marks(),
+  mouthful: aim.mouthful,
   glass: visit.glass,
   accused: if visit.phase is :caught(flaw) { flaw.at } else { none },
 }
@@ -34,7 +35,7 @@ fn shown_grasp() -> Grasp? {
 }
 
 fn shown_marks() -> List<Mark> {
-  if not readings.are_shown or visit.phase != :carving { return [] }
+  if not readings.are_shown or visit.phase != :carving or aim.mouthful is not none { return [] }
   readings.marks.map(it => Mark {
     at: it.at,
     label: in_millimeters(it.tenths),

@@ -1,5 +1,5 @@
 import test_tabs { BrowserTab, css, open_tab }
-import ./player { gauges, get_verdict, point_at, sight_at }
+import ./player { eat_first_strip, gauges, get_verdict, point_at, sight_at }
 
 with test_tabs
 
@@ -25,7 +25,7 @@ test "a wedge can be cut, closed and handed back with the keyboard" {
 
 test "an arrow moves the chosen chunk by a millimeter, and Undo takes back one press" {
   tab = open_tab("/")
-  tab.click("Eat 127 g")
+  eat_first_strip(tab)
   press_times(tab, "left", 3)
   expect gauges(tab)[0] == "7.0 mm"
   tab.press("n")
@@ -46,7 +46,7 @@ test "the arrows move the knife, unless the slider has the focus" {
 
 test "Escape drops a drag, and other keys wait until it's over" {
   tab = open_tab("/")
-  tab.click("Eat 127 g")
+  eat_first_strip(tab)
   point_at(tab, 50.0, 0.0)
   tab.pointer_down()
   point_at(tab, 40.0, 0.0)

@@ -1,12 +1,11 @@
 import test_tabs { BrowserTab, open_tab }
-import ./player { drag, finger_down, finger_move, ledger, point_at, sight_at }
+import ./player { eat_first_strip, drag, finger_down, finger_move, ledger, point_at, sight_at }
 
 with test_tabs
 
-// This leaves a gap from x = -5 to x = 5.
 fn after_eating() -> BrowserTab {
   tab = open_tab("/")
-  tab.click("Eat 127 g")
+  eat_first_strip(tab)
   tab
 }
 

@@ -8,6 +8,7 @@ import ./play
 import ./readings { in_millimeters }
 import ./rules/game { appetite, smallest_portion }
 import ./rules/neighbor { first_tolerance, last_tolerance, tightening }
+import ./sounds
 import ./visit
 
 action ask_for_new_cake() {
@@ -30,6 +31,9 @@ pub view Menu() {
   <div class="menu">
     <button on.click={@shows_help = true}><Icon name={icons.book_open}/>"How to play"</button>
     <button on.click={ask_for_new_cake()}><Icon name={icons.cake}/>"New cake"</button>
+    <button aria-label="Sound" aria-pressed={sounds.is_on} on.click={sounds.toggle()}>
+      <Icon name={if sounds.is_on { icons.volume_2 } else { icons.volume_x }}/>
+    </button>
   </div>
   if @shows_help { <Help on.close={@shows_help = false}/> }
   <dialog.ConfirmDialog/>

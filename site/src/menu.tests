@@ -43,3 +43,11 @@ test "giving up during the inspection sends her home" {
   wait(5s)
   expect tab.is_enabled("Eat 127 g") and ledger(tab)[1] == "0 g"
 }
+
+test "the sound stays off once it's turned off" {
+  tab = open_tab("/")
+  expect tab.attribute("Sound", "aria-pressed") == "true"
+  tab.click("Sound")
+  tab.reload()
+  expect tab.attribute("Sound", "aria-pressed") == "false"
+}

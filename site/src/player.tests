@@ -24,6 +24,12 @@ pub fn drag(tab: BrowserTab, from: (F64, F64), to: (F64, F64)) {
   tab.pointer_up()
 }
 
+// Eats the strip that the knife starts on, which leaves a gap from x = -5 to x = 5.
+pub fn eat_first_strip(tab: BrowserTab) {
+  tab.set_reduced_motion(true)
+  tab.click("Eat 127 g")
+}
+
 pub fn color_at(tab: BrowserTab, x: F64, y: F64) -> TestColor {
   wait(50ms)
   tab.color_at(css("#board"), to_pixels(tab, x), to_pixels(tab, y))
@@ -53,7 +59,7 @@ pub fn get_verdict(tab: BrowserTab) {
 
 // Eats the 127 g strip that the knife starts on, and gets away with it.
 pub fn pass_first_year(tab: BrowserTab) {
-  tab.click("Eat 127 g")
+  eat_first_strip(tab)
   drag(tab, (50.0, 0.0), (35.0, 0.0))
   get_verdict(tab)
 }

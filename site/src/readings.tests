@@ -1,5 +1,5 @@
 import test_tabs { BrowserTab, css, open_tab }
-import ./player { color_at, drag, gauges }
+import ./player { eat_first_strip, color_at, drag, gauges }
 
 with test_tabs
 
@@ -17,7 +17,7 @@ test "the gauges follow the cake as a gap is opened and closed" {
   expect gauges(tab) == ["0.0 mm", "0.0 mm", "0.0 mm"]
 
   // The middle cherry, of radius 9, is left as two slivers that are 4 mm thick.
-  tab.click("Eat 127 g")
+  eat_first_strip(tab)
   expect gauges(tab)[0] == "10.0 mm" and gauges(tab)[2] == "4.0 mm"
   expect tab.texts(css(".risk-now > :first-child")) == ["Notches", "Icing"]
   expect tab.attribute(css(".gauge:first-child .bar div"), "style") == "width: 83%;"
@@ -37,7 +37,7 @@ test "a flaw that passes this year, but won't next year, gets a warning" {
 
 test "turning the hints off hides the sizes and the rings" {
   tab = open_tab("/")
-  tab.click("Eat 127 g")
+  eat_first_strip(tab)
   expect has_ring(tab)
   tab.click("Hints")
   expect not has_ring(tab)

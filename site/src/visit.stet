@@ -6,8 +6,10 @@ import ./readings
 import ./rules/flaw { Flaw, Kind }
 import ./rules/game { Game, Recipe }
 import ./rules/plane { Point, point }
+import ./sounds
+import ./tween { tween }
 
-const glide_ms = 450.0
+const glide = 450ms
 const stare = 350ms
 
 pub type Phase = carving | inspecting | passed | won | caught(Flaw)
@@ -45,6 +47,7 @@ pub action hand_back() {
   }
 
   @before_verdict = none
+  sounds.make(if play.game.stage == :passed { :fanfare } else { :gasp })
 }
 
 // She looks at the middle, and then at the worst flaw of each kind, with the very worst last.
@@ -54,18 +57,8 @@ fn stops() -> List<Point> {
 }
 
 fn glide_to(target: Point) {
-  if Window.matches_media("(prefers-reduced-motion: reduce)") {
-    @lens = target
-    return
-  }
-
   from = @lens
-  start = await Window.next_frame()
-  loop {
-    progress = min((await Window.next_frame() - start) / glide_ms, 1.0)
-    @lens = from.mix(target, progress * progress * (3.0 - 2.0 * progress))
-    if progress == 1.0 { return }
-  }
+  await tween(glide, part => @lens = from.mix(target, part * part * (3.0 - 2.0 * part)))
 }
 
 pub fn next_year() {

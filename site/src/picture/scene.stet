@@ -7,6 +7,7 @@ import ./drawing { Pen, start_over }
 import ./guides { Aim, Grasp, draw_aim, draw_grasp }
 import ./inspection { draw_accusation, draw_glass }
 import ./marks { Mark, draw_mark }
+import ./mouthful { Mouthful, draw_mouthful }
 import ./still_life { draw_pieces, draw_plate }
 import ./textures { Textures }
 
@@ -15,6 +16,7 @@ pub data Scene {
   aim: Aim?,
   grasp: Grasp?,
   marks: List<Mark>,
+  mouthful: Mouthful?,
   glass: Point?,
   accused: Point?,
 }
@@ -25,6 +27,7 @@ pub fn draw(pen: Pen, scene: Scene, textures: Textures) {
   if scene.grasp is some(grasp) { draw_grasp(pen, grasp) }
   if scene.aim is some(aim) { draw_aim(pen, aim) }
   for mark in scene.marks { draw_mark(pen, mark) }
+  if scene.mouthful is some(bite) { draw_mouthful(pen, bite, textures) }
   if scene.glass is some(at) { draw_glass(pen, at, () => draw_table(pen, scene, textures)) }
   if scene.accused is some(at) { draw_accusation(pen, at) }
 }
