@@ -1,5 +1,7 @@
+import json
 import test_tabs { css, open_tab, wait }
 import ./player { color_at, drag, gauges, get_verdict, ledger, pass_first_year, sight_at }
+import ./rules/champion
 
 with test_tabs
 
@@ -64,4 +66,14 @@ test "the year that she notices doesn't score, and the same cake can be tried ag
 
   tab.click("Same cake again")
   expect ledger(tab) == ["0 g", "0 g", "2,000 g", "2,000 g"] and tab.is_enabled("Eat 127 g")
+}
+
+test "eating nearly all of the cake wins the game" {
+  tab = open_tab("/")
+  tab.store(:local, "game", json.encode(champion.mended_in(14)))
+  get_verdict(tab)
+  expect tab.is_visible("The perfect crime") and tab.count(css(".album li")) == 14
+  expect ledger(tab) == ["1,874 g", "0 g", "126 g", "2,000 g"]
+  tab.click("Bake another")
+  expect tab.texts(css(".best")) == ["Your best is 1,874 g"] and tab.count(css(".album li")) == 0
 }

@@ -1,4 +1,5 @@
 import json
+import ./champion
 import ./helpers { Stroke, upright_strip }
 import ./knife { Width }
 import ./piece { weigh }
@@ -58,6 +59,17 @@ test "the cake can't be handed back untouched" {
   var game = Game(1)
   game.hand_back()
   expect game == Game(1)
+}
+
+test "a careful thief can win, and there's no year after that" {
+  var game = champion.mended_in(13)
+  game.hand_back()
+  expect game.stage == :passed and not game.is_won()
+
+  game = champion.mended_in(14)
+  game.hand_back()
+  game.start_next_year()
+  expect game.is_won() and game.score() == 1874 and game.cake.remaining() == 126
 }
 
 test "a saved game whose weights don't add up isn't read" {
