@@ -31,6 +31,8 @@ pub type Game {
   claim @cake.eaten < baked_grams
   claim if @stage is :carving { eaten_by(@album) < baked_grams - appetite }
   claim if @stage is :passed { not @album.is_empty() and @cake.eaten == eaten_by(@album) }
+  // Nobody stands accused over a flaw that's within the year's tolerance.
+  claim if @stage is :caught(found) { found.tenths > neighbor.tolerance(@album.size + 1) }
 
 pub Game is Json
 
@@ -50,7 +52,11 @@ pub fn Game.tolerance(self) -> Tenths { neighbor.tolerance(@year()) }
 pub fn Game.score(self) -> Int { eaten_by(@album) }
 
 // What's been eaten since the cake last passed.
-pub fn Game.helping(self) -> Int { @cake.eaten - @score() }
+pub fn Game.helping(self) -> Int {
+  claim @score() + result + weight_of(@cake.chunks) == baked_grams
+
+  @cake.eaten - @score()
+}
 
 pub fn Game.flaws(self) -> List<Flaw> { neighbor.inspect(@cake, @recipe) }
 
@@ -69,7 +75,10 @@ pub fn Game.can_eat(self) -> Bool { @refusal(smallest_portion) is none }
 
 pub fn Game.eat(edit self, knife: Knife) {
   claim if fails { identical(self, old self) }
-  claim if succeeds { @cake.eaten >= old @cake.eaten + smallest_portion }
+  claim if succeeds {
+    old @stage is :carving and @cake.eaten >= old @cake.eaten + smallest_portion
+  }
+
   claim identical(self, Game { ..old self, cake: @cake })
 
   rest = @cake.cut(knife).rest

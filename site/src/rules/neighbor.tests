@@ -1,6 +1,8 @@
 import ./helpers { Stroke, strip_and_slide }
+import ./champion
 import ./fitting { settle }
 import ./flaw { Kind }
+import ./piece { Piece, divide, whole_cake }
 import ./plane { Point, distance, origin, point, polar, slide, turn_about }
 import ./polygon
 import ./topping { cherry_radius }
@@ -22,6 +24,29 @@ test "an untouched cake has no flaw, however it lies" (recipe: u16, x: i8) {
 test "she looks for all three kinds of flaw" {
   flaws = inspect(strip_and_slide(10.0, 20, 0.0, 0.0), 1)
   expect Kind.all.all(kind => flaws.any(flaw => flaw.kind == kind and flaw.tenths > 60))
+}
+
+test "seams that nothing was taken from are invisible to her" (recipe: u8, strokes: List<Stroke>) {
+  var pieces: List<Piece> = [whole_cake()]
+  for stroke in strokes[..min(strokes.size, 4)] {
+    sides = divide(pieces, stroke.knife().blades().0)
+    pieces = sides.front + sides.back
+  }
+
+  expect notches.find(pieces).is_empty()
+  expect breaks.in_icing(pieces, Topping(recipe)).is_empty()
+  expect breaks.in_cherries(pieces, Topping(recipe)).is_empty()
+}
+
+test "turning the whole plate changes nothing that she measures" {
+  game = champion.mended_in(8)
+  sizes = game.flaws().map(it => it.tenths).filter(it => it > 5).sorted()
+  expect sizes.size > 10
+  for degrees in [37.0, 90.0, 211.0] {
+    var cake = game.cake.matured()
+    cake.move(0, turn_about(point(5.0, -9.0), degrees.to_radians()))
+    expect inspect(cake, game.recipe).map(it => it.tenths).filter(it => it > 5).sorted() == sizes
+  }
 }
 
 // What someone would see at a point. This looks at the picture, and knows nothing about cut edges.

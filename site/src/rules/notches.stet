@@ -26,8 +26,9 @@ fn dent_under(span: Segment, patches: [Patch]) -> Flaw? {
 fn bare_spot_on(face: Segment, patches: [Patch]) -> Flaw? {
   limit = min(face.length(), F64(ruler))
 
-  // Pieces that lie alongside the face only touch its line, and mustn't count as covering it.
-  just_ahead = face.line().advanced(0.01)
+  // Pieces that lie alongside the face only touch its line, and mustn't count as covering it. The
+  // margin is tiny because it also trims the sharp corners of the pieces that do.
+  just_ahead = face.line().advanced(0.0001)
   nearby = patches.filter(patch => face.distance_to(patch.center) - patch.radius < limit)
   ahead = nearby.map(patch => polygon.clip(patch.corners, just_ahead))
   cover = ahead.filter(corners => not corners.is_empty()).map(corners => Patch(corners))

@@ -2,7 +2,8 @@ import math { pi }
 import ./cake { Cake }
 import ./flaw { worst }
 import ./helpers { strip_and_slide, upright_strip, worst_size }
-import ./plane { origin, point, slide, turn_about }
+import ./piece { divide }
+import ./plane { Line, origin, point, polar, slide, turn_about }
 
 fn largest(cake: Cake) -> Int { worst_size(find(cake.pieces())) }
 
@@ -10,6 +11,11 @@ expect find(Cake().pieces()).is_empty()
 
 test "two halves that are pushed together have no notch" {
   expect find(strip_and_slide(0.0, 20, -20.0, 0.0).pieces()).is_empty()
+}
+
+test "a hairline seam that meets the rim at a sharp angle is no notch" {
+  sides = divide(Cake().pieces(), Line { through: point(0.0, 98.0), normal: polar(1.556) })
+  expect find(sides.front + sides.back).is_empty()
 }
 
 test "a gap measures its width" {
@@ -20,6 +26,15 @@ test "a gap measures its width" {
 test "a step in the outline measures its height, and is found at the rim" {
   found = worst(find(strip_and_slide(0.0, 20, -20.0, 7.0).pieces())) else panic("no notch")
   expect found.tenths == 70 and found.at.y.abs() > 99.0
+}
+
+test "with both a gap and a step, the notch is the distance between the corners" (
+  gap: u8,
+  rise: u8,
+) {
+  (across, down) = (F64(gap % 16), F64(rise % 16))
+  size = largest(strip_and_slide(0.0, 20, across - 20.0, down))
+  expect (F64(size) / 10.0).is_near(across.hypot(down), 0.1)
 }
 
 // The chords at x = 40 and x = 60 reach 91.65 and 80 from the middle.
