@@ -33,3 +33,15 @@ li {
 
 li:nth-child(even) { rotate: 1.5deg }
 canvas { width: 100%; height: auto }
+
+/* Beside the cake, a long album scrolls, so that it can't push the cake off the screen. */
+@media (min-width: 1100px) {
+  ol {
+    max-height: max(100dvh - 28rem, 6rem);
+    margin: -0.2rem;
+    padding: 0.2rem;
+    overflow-y: auto;
+    scrollbar-color: var(--sage) transparent;
+    scrollbar-width: thin;
+  }
+}

@@ -65,7 +65,7 @@ pub view NextStep() {
 }
 
 view HandBack() {
-  live is_doomed = play.game.is_mending() and readings.are_shown and readings.would_be_caught
+  live is_doomed = play.game.is_mending() and readings.gives_warning
 
   <button
     class="hand-back"

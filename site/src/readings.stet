@@ -1,4 +1,5 @@
 // What the neighbor would make of the cake as it lies now.
+import storage
 import ./mend
 import ./play
 import ./rules/flaw { Flaw, Kind, ruler, worst }
@@ -15,13 +16,16 @@ pub table Risk | note: Str {
 }
 
 // A player can turn the readings off, and judge by eye.
-pub var are_shown = true
+live setting = storage.slot("hints", true)
+pub live are_shown = @setting.value
 
-pub fn show(is_wanted: Bool) { @are_shown = is_wanted }
+pub fn show(is_wanted: Bool) { @setting.set(is_wanted) }
 
 live flaws = neighbor.inspect(mend.cake, play.game.recipe)
 
-pub live would_be_caught = neighbor.objection(@flaws, play.game.tolerance()) is not none
+// Whether the hints say that she would object.
+pub live gives_warning =
+  @are_shown and neighbor.objection(@flaws, play.game.tolerance()) is not none
 
 // The flaws that are worth marking, the worst first.
 pub live marks = spaced_out(@flaws.filter(it => risk_of(it.tenths) != :safe))

@@ -1,5 +1,5 @@
 import test_tabs { BrowserTab, css, open_tab }
-import ./player { eat_first_strip, color_at, drag, gauges }
+import ./player { eat_first_strip, color_at, drag, gauges, get_verdict }
 
 with test_tabs
 
@@ -24,7 +24,7 @@ test "the gauges follow the cake as a gap is opened and closed" {
 
   drag(tab, (50.0, 0.0), (35.0, 0.0))
   expect gauges(tab) == ["0.0 mm", "3.5 mm", "0.0 mm"]
-  expect tab.count(css(".risk-safe")) == 3
+  expect tab.count(css(".risk-safe")) == 3 and tab.has_text(css(".hint"), "That will pass.")
 }
 
 test "a flaw that passes this year, but won't next year, gets a warning" {
@@ -35,11 +35,26 @@ test "a flaw that passes this year, but won't next year, gets a warning" {
   expect tab.has_text(css(".gauge:first-child"), "Won't pass next year")
 }
 
-test "turning the hints off hides the sizes and the rings" {
+test "turning the hints off hides the sizes and the rings, even after a reload" {
   tab = open_tab("/")
   eat_first_strip(tab)
   expect has_ring(tab)
   tab.click("Hints")
+  tab.reload()
   expect not has_ring(tab)
   expect gauges(tab) == ["?", "?", "?"] and tab.count(css(".risk-now")) == 0
+  expect tab.is_enabled("Hand it back") and not tab.has_text(css(".hint"), "That will pass.")
+}
+
+test "a seam that only just passed is pointed out when the next year begins" {
+  tab = open_tab("/")
+  eat_first_strip(tab)
+
+  // This leaves a gap of 5 mm and a jog of 2.5 mm in the icing, whose ends are then 5.6 mm apart.
+  for key in ["left", "left", "left", "left", "left", "up"] { tab.press(key) }
+  expect tab.count(css(".risk-next_year")) == 1
+  get_verdict(tab)
+  tab.click("On to year 2")
+  expect tab.count(css(".risk-now")) == 1
+  expect tab.is_visible("She'll see the old flaw that's ringed in red. Cut so that you eat it.")
 }

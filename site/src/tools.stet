@@ -3,6 +3,7 @@ import icons { Icon }
 import ./aim
 import ./mend
 import ./play
+import ./readings
 import ./rules/game { appetite, smallest_portion }
 import ./rules/knife { Shape, narrowest, widest }
 
@@ -65,21 +66,30 @@ fn cutting_hint() -> Text {
     some(:too_small) if aim.grams == 0 => "The knife is missing the cake. Drag a line across it."
     some(:too_small) => "That's hardly worth a fork. Take at least {smallest_portion} g."
     some(:too_large) => "Even you couldn't. You have room for {room} g this year."
+    _ if has_old_flaw() => "She'll see the old flaw that's ringed in red. Cut so that you eat it."
     _ if aim.knife.shape == :wedge =>
       "Drag from the wedge's tip. It closes best if the tip is at the rim."
     _ => "Drag across the cake to aim. Pick a place where both sides of the cut look alike."
   }
 }
 
+fn has_old_flaw() -> Bool { readings.gives_warning and not play.game.is_mending() }
+
 view Pushing() {
   <div class="turns">
     <button on.click={mend.turn(-1.0)}><Icon name={icons.rotate_ccw}/>"Turn left"</button>
     <button on.click={mend.turn(1.0)}><Icon name={icons.rotate_cw}/>"Turn right"</button>
   </div>
-  <p class="hint">
-    "Drag a piece to close the gap, and slide it along the seam. Its gold knob turns it."
-  </p>
+  <p class="hint">{pushing_hint()}</p>
   <button class="undo" disabled={not play.can_undo} on.click={play.undo_push()}>
     <Icon name={icons.undo_2}/>"Undo"
   </button>
+}
+
+fn pushing_hint() -> Text {
+  if readings.are_shown and not readings.gives_warning {
+    return "That will pass. The neater it is, the more years it will last."
+  }
+
+  "Drag a piece to close the gap, and slide it along the seam. Its gold knob turns it."
 }

@@ -47,7 +47,11 @@ pub action hand_back() {
   }
 
   @before_verdict = none
-  sounds.make(if play.game.stage == :passed { :fanfare } else { :gasp })
+  match play.game.stage {
+    :passed => sounds.make(:fanfare)
+    :caught(_) => sounds.make(:gasp)
+    :carving => return  // Another tab has moved on.
+  }
 }
 
 // She looks at the middle, and then at the worst flaw of each kind, with the very worst last.

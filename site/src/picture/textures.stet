@@ -56,9 +56,9 @@ fn paint_glaze(pen: Pen, edit rng: Rng) {
 fn paint_sponge(pen: Pen, edit rng: Rng) {
   pen.fill_style = "#d29a52"
   pen.fill_rect(-reach, -reach, 2.0 * reach, 2.0 * reach)
-  scatter(pen, edit rng, 650, 1.7, "#4a2013")
-  scatter(pen, edit rng, 160, 1.5, "#b8322c")
-  scatter(pen, edit rng, 130, 1.3, "#69852f")
+  scatter(pen, edit rng, 1700, 1.6, "#4a2013")
+  scatter(pen, edit rng, 420, 1.4, "#b8322c")
+  scatter(pen, edit rng, 320, 1.2, "#69852f")
 }
 
 // Strews bits of fruit, whose longest radius is `size`.
