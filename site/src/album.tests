@@ -1,5 +1,7 @@
+import json
 import test_tabs { css, open_tab, wait }
 import ./player { drag, get_verdict, ledger, pass_first_year }
+import ./rules/champion
 
 with test_tabs
 
@@ -25,4 +27,17 @@ test "each year that passes adds its picture and its helping" {
   middle = tab.bounding_box(picture).width / 2.0
   expect tab.color_at(picture, middle, middle).a == 255
   expect tab.color_at(picture, 3.0, 3.0).a == 0
+}
+
+test "each picture is of its own year, so a late one is smaller" {
+  tab = open_tab("/")
+  tab.store(:local, "game", json.encode(champion.mended_in(14)))
+  wait(50ms)
+  (first, last) = (css(".album li:first-child canvas"), css(".album li:last-child canvas"))
+  size = tab.bounding_box(first).width
+  expect tab.color_at(first, size / 5.0, size / 2.0).a == 255
+  expect tab.color_at(last, size / 5.0, size / 2.0).a == 0
+
+  // A seam runs through the middle, where the smoothed edges of two pieces aren't quite opaque.
+  expect tab.color_at(last, size / 2.0, size / 2.0).a > 240
 }

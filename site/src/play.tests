@@ -55,6 +55,19 @@ test "when another tab hands the cake back, a drag here ends and can't undo that
   expect tab.is_disabled("Undo")
 }
 
+test "a drag doesn't carry over to a cake that another tab has changed" {
+  tab = open_tab("/")
+  tab.click("Eat 127 g")
+  finger_down(tab, 50.0, 0.0)
+  finger_move(tab, 40.0, 0.0)
+
+  other = open_tab("/")
+  other.press("right")
+  wait(100ms)
+  tab.finger_up()
+  expect gauges(tab)[0] == "11.0 mm" and gauges(other)[0] == "11.0 mm"
+}
+
 test "a damaged save starts a new game" {
   tab = open_tab("/")
   tab.click("Eat 127 g")

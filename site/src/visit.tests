@@ -27,6 +27,18 @@ test "a mended cake passes, and comes back just as it was, to a stricter neighbo
   expect ledger(tab) == ["127 g", "0 g", "1,873 g", "2,000 g"]
 }
 
+test "a new year starts with the knife back on the cake" {
+  tab = open_tab("/")
+  tab.click("Eat 127 g")
+  drag(tab, (50.0, 0.0), (35.0, 0.0))
+  tab.click("Wedge")
+  drag(tab, (115.0, -40.0), (115.0, 40.0))
+  expect tab.is_disabled("Eat 0 g")
+  get_verdict(tab)
+  tab.click("On to year 2")
+  expect tab.is_visible("10 mm") and tab.is_enabled(css(".tools .primary"))
+}
+
 test "nothing moves, and nothing is given away, while she looks" {
   tab = open_tab("/")
   tab.set_frame_rate(4)

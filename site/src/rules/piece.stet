@@ -11,8 +11,8 @@ pub const baked_radius = 100.0
 const crust_sides = 120
 const crust_distance = baked_radius * (pi / F64(crust_sides)).cos()
 
-// A piece that's thinner than this, in millimeters, falls apart.
-const crumb_thickness = 0.8
+// A piece that's thinner than this on average, in millimeters, falls apart.
+const crumb_thickness = 0.4
 
 pub type Grams = Int where 0 <= it <= baked_grams
 
@@ -50,7 +50,7 @@ pub fn Piece.cut_edges(self) -> List<Segment> {
 pub fn is_crust(edge: Segment) -> Bool { -edge.line().height_of(origin) > crust_distance - 0.001 }
 
 pub fn Piece.is_crumb(self) -> Bool {
-  4.0 * polygon.area(@shape) <= crumb_thickness * polygon.perimeter(@shape)
+  2.0 * polygon.area(@shape) <= crumb_thickness * polygon.perimeter(@shape)
 }
 
 // What lies on each side of a cut.
