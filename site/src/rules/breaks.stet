@@ -4,23 +4,27 @@ import ./piece { Piece }
 import ./plane { Line, Point, Segment, distance }
 import ./topping { Topping, cherry_radius }
 
-// A partner has to be across the cut, and may be only this far behind it.
+// A partner has to be on another piece and across the cut. One whose face looks back at the cut
+// may be this far behind it, since a seam needn't be straight.
 const leeway = 1.0
 
-// Where a line of icing runs into a cut face.
-data LooseEnd { at: Point, face: Line }
+// Points that are closer than this are the same, but for rounding.
+const hair = 1e-6
+
+// Where a line of icing runs into a cut face of the piece with this index.
+data LooseEnd { at: Point, face: Line, piece: Int }
 
 // A break is as large as the distance from a loose end to the nearest one that could continue it.
 pub fn in_icing(pieces: [Piece], topping: Topping) -> List<Flaw> {
   icing = topping.icing()
-  ends = pieces.flat_map(it => loose_ends(it, icing))
+  var ends = List<LooseEnd>()
+  for index, part in pieces { ends.append(loose_ends(part, index, icing)) }
+
   var flaws = List<Flaw>()
-  for i, end in ends {
+  for end in ends {
     var gap = F64(ruler)
-    for j, other in ends {
-      if j != i and end.face.height_of(other.at) > -leeway {
-        gap = min(gap, distance(end.at, other.at))
-      }
+    for other in ends {
+      if end.is_across_from(other) { gap = min(gap, distance(end.at, other.at)) }
     }
 
     if measured(:icing, end.at, gap) is some(found) { flaws.push(found) }
@@ -29,27 +33,39 @@ pub fn in_icing(pieces: [Piece], topping: Topping) -> List<Flaw> {
   flaws
 }
 
-fn loose_ends(part: Piece, icing: [Segment]) -> List<LooseEnd> {
+// Ends on both sides of a closed seam lie on its line, so this looks at the cake behind the other.
+fn LooseEnd.is_across_from(self, other: LooseEnd) -> Bool {
+  other.piece != @piece and @face.height_of(other.at - other.face.normal * leeway) > 0.0
+}
+
+fn loose_ends(part: Piece, index: Int, icing: [Segment]) -> List<LooseEnd> {
   var ends = List<LooseEnd>()
   for edge in part.cut_edges() {
-    face = edge.line()
-    for stretch in icing {
-      at = stretch.crossing(face) else continue
-      if edge.distance_to(at) > 1e-6 { continue }
-      ends.push(LooseEnd { at: part.place.apply(at), face: part.place.apply_to_line(face) })
+    face = part.place.apply_to_line(edge.line())
+    for at in crossings(edge, icing) {
+      ends.push(LooseEnd { at: part.place.apply(at), face, piece: index })
     }
   }
 
   ends
 }
 
+// A line that only touches the edge goes out and back in at one point, which doesn't count.
+fn crossings(edge: Segment, icing: [Segment]) -> List<Point> {
+  face = edge.line()
+  all = icing.filter_map(it => it.crossing(face)).filter(at => edge.distance_to(at) <= hair)
+  all.filter(at => all.count(other => distance(at, other) <= hair) == 1)
+}
+
 // Where a cut face passes through a cherry. `depth` is how thick the cherry is on its thinner side.
-data CutCherry { chord: Segment, face: Line, depth: F64 }
+data CutCherry { chord: Segment, face: Line, depth: F64, piece: Int }
 
 // A half cherry is as far off as its cut side is from another's. A cherry that has only been
 // grazed counts for no more than the sliver that came off it.
 pub fn in_cherries(pieces: [Piece], topping: Topping) -> List<Flaw> {
-  halves = pieces.flat_map(it => cut_cherries(it, topping.cherries))
+  var halves = List<CutCherry>()
+  for index, part in pieces { halves.append(cut_cherries(part, index, topping.cherries)) }
+
   var flaws = List<Flaw>()
   for half in halves {
     partners = halves.filter(other => half.is_facing(other))
@@ -62,14 +78,16 @@ pub fn in_cherries(pieces: [Piece], topping: Topping) -> List<Flaw> {
 }
 
 fn CutCherry.is_facing(self, other: CutCherry) -> Bool {
-  @face.normal.dot(other.face.normal) < 0.0 and @face.height_of(other.chord.middle()) > -leeway
+  other.piece != @piece
+    and @face.normal.dot(other.face.normal) < 0.0
+    and @face.height_of(other.chord.middle()) > -leeway
 }
 
 fn distance_to_nearest(halves: [CutCherry], at: Point) -> F64 {
   halves.map(half => half.chord.distance_to(at)).min() else F64(ruler)
 }
 
-fn cut_cherries(part: Piece, cherries: [Point]) -> List<CutCherry> {
+fn cut_cherries(part: Piece, index: Int, cherries: [Point]) -> List<CutCherry> {
   var halves = List<CutCherry>()
   for edge in part.cut_edges() {
     for cherry in cherries {
@@ -79,6 +97,7 @@ fn cut_cherries(part: Piece, cherries: [Point]) -> List<CutCherry> {
         chord: part.place.apply_to_segment(chord_through(cherry, height, edge)),
         face: part.place.apply_to_line(edge.line()),
         depth: cherry_radius - height,
+        piece: index,
       })
     }
   }

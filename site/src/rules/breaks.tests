@@ -1,5 +1,6 @@
 import ./cake { Cake }
 import ./helpers { strip_and_slide, upright_strip, worst_size }
+import ./piece { divide }
 import ./plane { point }
 
 // A box of icing, whose top rises 1 in 4 toward the right and whose bottom is level.
@@ -34,6 +35,28 @@ test "an old seam just behind a break doesn't excuse it" {
   expect icing_sizes(seamed.cut(upright_strip(10.0, 20)).rest) == [10, 10, 200, 200, 206, 206]
 }
 
+// The strip takes the tip off a bend in the family cake's flower, and leaves both ends on one face.
+test "two ends on the same face aren't partners" {
+  flaws = in_icing(strip_and_slide(39.0, 4, -4.0, 0.0).pieces(), Topping(10))
+  at_bend = flaws.filter(it => distance(it.at, point(37.0, 0.5)) < 2.0)
+  expect at_bend.map(it => it.tenths) == [300, 300]
+}
+
+// A closed seam at x = -10, and then a sliver 0.8 mm thick with a gap of 20 mm beyond it.
+fn with_sliver() -> Cake {
+  strip_and_slide(-8.0, 4, -4.0, 0.0).matured().cut(upright_strip(0.8, 20)).rest
+}
+
+test "the two ends of a line that crosses a sliver aren't partners" {
+  expect icing_sizes(with_sliver()) == [10, 10, 200, 200, 206, 206]
+}
+
+test "a cut that only touches a bend in a line leaves no ends" {
+  diamond = [point(0.0, -40.0), point(40.0, 0.0), point(0.0, 40.0), point(-40.0, 0.0)]
+  sides = divide(Cake().pieces(), Line { through: point(40.0, 0.0), normal: point(1.0, 0.0) })
+  expect in_icing(sides.front + sides.back, Topping { loops: [diamond], cherries: [] }).is_empty()
+}
+
 fn cherry_size(cake: Cake, cherries: List<Point>) -> Int {
   worst_size(in_cherries(cake.pieces(), Topping { loops: [], cherries }))
 }
@@ -55,4 +78,9 @@ test "halves of two different cherries can be partners" {
   expect cherry_size(closed(), pair) == 90
   expect cherry_size(strip_and_slide(0.0, 20, -20.0, 21.0), pair) == 40
   expect cherry_size(strip_and_slide(0.0, 20, -20.0, 25.0), pair) == 0
+}
+
+// The sliver has been pushed 4 mm, so its bare face goes through the middle of this cherry.
+test "the two sides of a sliver of cherry aren't partners" {
+  expect cherry_size(with_sliver(), [point(-5.2, 0.0)]) == 90
 }

@@ -16,11 +16,11 @@ const heists: List<Heist> = [
   Heist { stroke: Stroke { shape: :strip, x: -53, y: -84, degrees: 55, width: 22 }, along: 2 },
   Heist { stroke: Stroke { shape: :wedge, x: -61, y: -79, degrees: 53, width: 11 }, along: 0 },
   Heist { stroke: Stroke { shape: :strip, x: 82, y: 51, degrees: 211, width: 8 }, along: 0 },
-  Heist { stroke: Stroke { shape: :wedge, x: 14, y: -98, degrees: 97, width: 24 }, along: 0 },
-  Heist { stroke: Stroke { shape: :strip, x: 42, y: 78, degrees: 236, width: 24 }, along: -2 },
-  Heist { stroke: Stroke { shape: :strip, x: -105, y: -4, degrees: 355, width: 24 }, along: -2 },
-  Heist { stroke: Stroke { shape: :strip, x: 71, y: 67, degrees: 220, width: 23 }, along: -1 },
-  Heist { stroke: Stroke { shape: :wedge, x: -44, y: 79, degrees: 300, width: 24 }, along: 2 },
+  Heist { stroke: Stroke { shape: :strip, x: -16, y: 34, degrees: 293, width: 25 }, along: -3 },
+  Heist { stroke: Stroke { shape: :strip, x: -75, y: -16, degrees: 14, width: 28 }, along: -2 },
+  Heist { stroke: Stroke { shape: :strip, x: -57, y: 55, degrees: 325, width: 25 }, along: -1 },
+  Heist { stroke: Stroke { shape: :wedge, x: 16, y: -81, degrees: 95, width: 21 }, along: -3 },
+  Heist { stroke: Stroke { shape: :strip, x: -7, y: 64, degrees: 286, width: 19 }, along: -1 },
 ]
 
 // The game just before the cake is handed back in this year, from 1 to 14.
