@@ -1,0 +1,105 @@
+// She objects only to a flaw that's there, at the size that she says, and she misses none.
+import random
+import ./cake { Cake }
+import ./champion
+import ./fitting { Grip, settle }
+import ./flaw { Flaw, Kind, worst }
+import ./helpers { Stroke, strip_and_slide, worst_size }
+import ./knife { Knife }
+import ./neighbor { inspect }
+import ./plane { angle_between, origin, point, polar, slide, turn_about }
+import ./surveyor { Survey }
+import ./topping { Topping }
+
+fn expect_agreement(cake: Cake, recipe: Int) {
+  (flaws, survey) = (inspect(cake, recipe), Survey(cake.pieces(), Topping(recipe)))
+  expect flaws.filter(it => not survey.confirms(it)) == []
+  for kind in Kind.all {
+    found = F64(worst_size(flaws.filter(it => it.kind == kind))) / 10.0
+    expect survey.largest(kind) <= found + most_missed(kind) + 0.051
+  }
+}
+
+// She tries a face or the ribbon every 2 mm, and a cherry's cut side every 1 mm.
+table most_missed(kind: Kind) -> F64 {
+  :notch  => 1.0
+  :icing  => 0.0
+  :cherry => 0.5
+}
+
+// Up to four years of thefts near the middle, each closed a little carelessly. Most of the flaws
+// are then near the tolerance, where a wrong size would change her verdict.
+fn carelessly_mended(seed: Int) -> Cake {
+  var rng = random.new(seed), cake = Cake()
+  for _ in 0..=rng.below(4) {
+    along = polar(7.0 * rng.float())
+    middle = cake.center() + along.perpendicular() * (40.0 * rng.float())
+    knife = Knife {
+      shape: if rng.below(2) == 0 { :strip } else { :wedge },
+      from: middle - along * (110.0 * rng.float()),
+      to: middle,
+      width: 3 + rng.below(10),
+    }
+
+    (left, right) = knife.blades()
+    closing = match knife.shape {
+      :strip => slide(right.normal * F64(knife.width))
+      :wedge => turn_about(knife.from, angle_between(left.normal, -right.normal))
+    }
+
+    slip = turn_about(middle, 0.04 * (rng.float() - 0.5))
+      .then(slide(polar(7.0 * rng.float(), 4.0 * rng.float())))
+    cake = cake.matured().cut(knife).rest
+    grip = if rng.below(2) == 0 { Grip.hand } else { Grip.key }
+    if settle(cake, 0, closing.then(slip), grip) is some(motion) { cake.move(0, motion) }
+  }
+
+  cake
+}
+
+test "a second measurement agrees with hers, on any mended cake" (recipe: u8, seed: u32) {
+  set_time_limit(2m)
+  expect_agreement(carelessly_mended(seed), recipe)
+}
+
+data Theft { stroke: Stroke, x: i8, y: i8, degrees: i8 }
+
+test "a second measurement agrees with hers, on any wrecked cake" (recipe: u8, thefts: [Theft; 3]) {
+  set_time_limit(2m)
+  var cake = Cake()
+  for theft in thefts {
+    cake = cake.cut(theft.stroke.knife()).rest
+    turn = turn_about(origin, F64(theft.degrees).to_radians())
+    shove = turn.then(slide(point(F64(theft.x), F64(theft.y)) / 4.0))
+    if settle(cake, 0, shove, :hand) is some(motion) { cake.move(0, motion) }
+  }
+
+  expect_agreement(cake, recipe)
+}
+
+test "a second measurement agrees with hers, through a winning game" {
+  set_time_limit(2m)
+  for year in [1, 5, 10, 14] { expect_agreement(champion.mended_in(year).cake, 10) }
+}
+
+test "the second measurement confirms nothing on a sound rim, an unbroken line or a whole cherry" {
+  topping = Topping(10)
+  survey = Survey(strip_and_slide(30.0, 10, 0.0, 0.0).pieces(), topping)
+  for at in [point(-100.0, 0.0), point(-91.0, 0.0), origin] {
+    for kind in Kind.all {
+      for tenths in 1..=300 { expect not survey.confirms(Flaw { kind, at, tenths }) }
+    }
+  }
+}
+
+test "the second measurement refuses a real flaw at the wrong size, place or kind" {
+  cake = strip_and_slide(0.0, 10, -7.0, 2.0)
+  survey = Survey(cake.pieces(), Topping(10))
+  for kind in Kind.all {
+    flaw = worst(inspect(cake, 10).filter(it => it.kind == kind)) else panic("no flaw")
+    expect survey.confirms(flaw)
+    expect not survey.confirms(Flaw { ..flaw, tenths: flaw.tenths + 2 })
+    expect not survey.confirms(Flaw { ..flaw, at: flaw.at + point(0.5, 0.0) })
+    expect Kind.all.count(other => survey.confirms(Flaw { ..flaw, kind: other })) == 1
+  }
+}
