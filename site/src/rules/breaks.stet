@@ -11,8 +11,11 @@ const leeway = 1.0
 // Points that are closer than this are the same, but for rounding.
 const hair = 1e-6
 
-// Where a line of icing runs into a cut face of the piece with this index.
-data LooseEnd { at: Point, face: Line, piece: Int }
+// Where a line of icing runs into a cut face of the piece with this index. Each Line is that face,
+// and goes through the end: one as it lies, and one where it was in the cake as baked.
+data LooseEnd { face: Line, baked_face: Line, piece: Int }
+
+fn LooseEnd.at(self) -> Point { @face.through }
 
 // A break is as large as the distance from a loose end to the nearest one that could continue it.
 pub fn in_icing(pieces: [Piece], topping: Topping) -> List<Flaw> {
@@ -24,26 +27,34 @@ pub fn in_icing(pieces: [Piece], topping: Topping) -> List<Flaw> {
   for end in ends {
     var gap = F64(ruler)
     for other in ends {
-      if end.is_across_from(other) { gap = min(gap, distance(end.at, other.at)) }
+      if end.could_join(other) { gap = min(gap, distance(end.at(), other.at())) }
     }
 
-    if measured(:icing, end.at, gap) is some(found) { flaws.push(found) }
+    if measured(:icing, end.at(), gap) is some(found) { flaws.push(found) }
   }
 
   flaws
 }
 
+// A later cut can run between the two ends at a seam, and a push along it can then slide them past
+// each other. They were still across the cut as baked, unlike the ends at an old seam behind it.
+fn LooseEnd.could_join(self, other: LooseEnd) -> Bool {
+  if other.piece == @piece { return false }
+  is_opposite = @face.normal.dot(other.face.normal) < -0.9
+  is_across(@face, other.face) or (is_opposite and is_across(@baked_face, other.baked_face))
+}
+
 // Ends on both sides of a closed seam lie on its line, so this looks at the cake behind the other.
-fn LooseEnd.is_across_from(self, other: LooseEnd) -> Bool {
-  other.piece != @piece and @face.height_of(other.at - other.face.normal * leeway) > 0.0
+fn is_across(face: Line, other: Line) -> Bool {
+  face.height_of(other.advanced(-leeway).through) > 0.0
 }
 
 fn loose_ends(part: Piece, index: Int, icing: [Segment]) -> List<LooseEnd> {
   var ends = List<LooseEnd>()
   for edge in part.cut_edges() {
-    face = part.place.apply_to_line(edge.line())
     for at in crossings(edge, icing) {
-      ends.push(LooseEnd { at: part.place.apply(at), face, piece: index })
+      baked_face = Line { ..edge.line(), through: at }
+      ends.push(LooseEnd { face: part.place.apply_to_line(baked_face), baked_face, piece: index })
     }
   }
 

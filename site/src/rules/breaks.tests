@@ -1,7 +1,7 @@
 import ./cake { Cake }
 import ./helpers { strip_and_slide, upright_strip, worst_size }
 import ./piece { divide }
-import ./plane { point }
+import ./plane { point, slide }
 
 // A box of icing, whose top rises 1 in 4 toward the right and whose bottom is level.
 const box = Topping {
@@ -33,6 +33,22 @@ test "a line whose other half was eaten has no partner" {
 test "an old seam just behind a break doesn't excuse it" {
   seamed = strip_and_slide(0.0, 4, -4.0, 0.0).matured()
   expect icing_sizes(seamed.cut(upright_strip(10.0, 20)).rest) == [10, 10, 200, 200, 206, 206]
+}
+
+test "nor do two old seams, one behind the other" {
+  var cake = strip_and_slide(0.0, 4, -4.0, 0.0).matured().cut(upright_strip(2.0, 4)).rest
+  cake.move(0, slide(point(-4.0, 0.0)))
+  expect icing_sizes(cake.matured().cut(upright_strip(12.0, 20)).rest)
+    == [10, 10, 10, 10, 200, 200, 206, 206]
+}
+
+// The first push leaves a jog of 3 mm in the level line, and the second cut runs through that jog.
+test "two ends that have slid past each other are still partners" {
+  jogged = strip_and_slide(0.0, 4, -4.0, 3.0).pieces()
+  sides = divide(jogged, Line { through: point(0.0, 31.5), normal: point(0.0, 1.0) })
+  pieces = sides.front.map(it => it.moved(slide(point(-4.0, 0.0)))) + sides.back
+  at_jog = in_icing(pieces, box).filter(it => distance(it.at, point(-4.0, 31.5)) < 3.0)
+  expect at_jog.map(it => it.tenths) == [50, 50]
 }
 
 // The strip takes the tip off a bend in the family cake's flower, and leaves both ends on one face.

@@ -2,7 +2,7 @@
 // is each piece's outline and the topping on it. Don't let it share the inspection's code.
 import ./flaw { Flaw, Kind }
 import ./piece { Piece, whole_cake }
-import ./plane { Point, Segment, distance, origin }
+import ./plane { Motion, Point, Segment, distance, origin }
 import ./topping { Topping }
 
 const longest = 30.0
@@ -22,13 +22,14 @@ data Half { chord: Segment, side: Side, thinner_part: F64 }
 
 pub type Survey {
   pieces: List<List<Side>>,
+  ways_back: List<Motion>,
   ribbon: List<Segment>,
   ends: List<End>,
   halves: List<Half>,
 }
 
 pub fn Survey.new(pieces: [Piece], topping: Topping) -> Survey {
-  var survey = Survey { pieces: [], ribbon: [], ends: [], halves: [] }
+  var survey = Survey { pieces: [], ways_back: [], ribbon: [], ends: [], halves: [] }
   crust = -sides_of(whole_cake().shape, 0)[0].height_of(origin)
   for index, part in pieces {
     var sides = sides_of(part.shape.map(at => part.place.apply(at)), index)
@@ -47,6 +48,7 @@ pub fn Survey.new(pieces: [Piece], topping: Topping) -> Survey {
     }
 
     survey.pieces.push(sides)
+    survey.ways_back.push(part.place.inverse())
   }
 
   survey.ribbon = wrap(survey.pieces.flat_map(sides => sides.map(side => side.edge.from)))
@@ -63,7 +65,8 @@ pub fn Survey.confirms(self, flaw: Flaw) -> Bool {
       (is_on_ribbon and @dent(flaw.at).is_near(size, 0.051))
         or faces.any(face => @bareness(face, flaw.at).is_near(size, 0.051))
     }
-    :icing => @ends.any(end => distance(end.at, flaw.at) < hair and @break_at(end).is_near(size, 0.051))
+    :icing =>
+      @ends.any(end => distance(end.at, flaw.at) < hair and @break_at(end).is_near(size, 0.051))
     :cherry => @halves.any(half => {
       // She tries a cut side at every millimeter, so its worst point may be half of one from hers.
       distance(half.chord.middle(), flaw.at) < hair and -0.071 < @mismatch(half) - size < 0.55
@@ -96,21 +99,35 @@ fn Survey.dent(self, at: Point) -> F64 {
 
 fn Survey.bareness(self, face: Side, at: Point) -> F64 {
   if @pieces.any(sides => holds(sides, at + face.outward * 0.0001)) { return 0.0 }
-  ahead = Side { ..face, edge: Segment { from: at + face.outward * 0.0001, to: at }, outward: -face.outward }
+  ahead = Side {
+    ..face,
+    edge: Segment { from: at + face.outward * 0.0001, to: at },
+    outward: -face.outward,
+  }
+
   var nearest = min(face.edge.length(), longest)
   for sides in @pieces {
     for side in sides {
-      if part_behind(ahead, side.edge) is some(part) { nearest = min(nearest, part.distance_to(at)) }
+      if part_behind(ahead, side.edge) is some(part) {
+        nearest = min(nearest, part.distance_to(at))
+      }
     }
   }
 
   nearest
 }
 
-// An end is across the cut if the cake a millimeter in from it is.
+// An end is across the cut if the cake a millimeter in from it is. On an opposite face, it's enough
+// that it was before any push.
 fn Survey.break_at(self, end: End) -> F64 {
   across = @ends.filter(other => {
-    other.side.piece != end.side.piece and end.side.height_of(other.at - other.side.outward) > 0.0
+    inside = other.at - other.side.outward
+    as_baked = @ways_back[other.side.piece].apply(inside)
+    before_pushes = @ways_back[end.side.piece].inverse().apply(as_baked)
+    is_opposite = other.side.outward.dot(end.side.outward) < -0.9
+    other.side.piece != end.side.piece
+      and (end.side.height_of(inside) > 0.0
+        or (is_opposite and end.side.height_of(before_pushes) > 0.0))
   })
 
   min(across.map(other => distance(end.at, other.at)).min() else longest, longest)
@@ -157,7 +174,9 @@ fn ends_on(sides: [Side], points: [Point]) -> List<End> {
 
   tips = kept.flat_map(it => [it.from, it.to])
   loose = tips.filter(at => tips.count(other => distance(at, other) < hair) == 1)
-  loose.flat_map(at => sides.filter(it => it.edge.distance_to(at) < hair).map(side => End { at, side }))
+  loose.flat_map(at => sides
+    .filter(it => it.edge.distance_to(at) < hair)
+    .map(side => End { at, side }))
 }
 
 // Solves for where the side is a cherry's radius from its middle.

@@ -1,5 +1,7 @@
 // She objects only to a flaw that's there, at the size that she says, and she misses none.
-import random
+import math { pi }
+import random { Rng }
+import ./breaks
 import ./cake { Cake }
 import ./champion
 import ./fitting { Grip, settle }
@@ -7,7 +9,9 @@ import ./flaw { Flaw, Kind, worst }
 import ./helpers { Stroke, strip_and_slide, worst_size }
 import ./knife { Knife }
 import ./neighbor { inspect }
-import ./plane { angle_between, origin, point, polar, slide, turn_about }
+import ./notches
+import ./piece { Piece, divide, whole_cake }
+import ./plane { Line, angle_between, origin, point, polar, slide, turn_about }
 import ./surveyor { Survey }
 import ./topping { Topping }
 
@@ -101,5 +105,42 @@ test "the second measurement refuses a real flaw at the wrong size, place or kin
     expect not survey.confirms(Flaw { ..flaw, tenths: flaw.tenths + 2 })
     expect not survey.confirms(Flaw { ..flaw, at: flaw.at + point(0.5, 0.0) })
     expect Kind.all.count(other => survey.confirms(Flaw { ..flaw, kind: other })) == 1
+  }
+}
+
+// Parts the cake along a line, takes nothing, and pushes one side a little way along and apart.
+// Returns how far it went.
+fn jostle(edit pieces: List<Piece>, edit rng: Rng) -> F64 {
+  across = polar(7.0 * rng.float())
+  shift = across * max(rng.float() - 0.5, 0.0) + across.perpendicular() * (6.0 * rng.float() - 3.0)
+  sides =
+    divide(pieces, Line { through: polar(7.0 * rng.float(), 85.0 * rng.float()), normal: across })
+  pieces = sides.front.map(it => it.moved(slide(shift))) + sides.back
+  shift.length()
+}
+
+// This is the harm that must never happen, and doesn't depend on how a flaw is defined.
+test "with nothing eaten, no flaw is larger than the pieces were moved" (recipe: u8, seed: u32) {
+  topping = Topping(recipe)
+  var rng = random.new(seed), pieces: List<Piece> = [whole_cake()], moved = 0.0
+  for _ in 0..3 {
+    moved += jostle(edit pieces, edit rng)
+    flaws =
+      notches.find(pieces) + breaks.in_icing(pieces, topping) + breaks.in_cherries(pieces, topping)
+    expect F64(worst_size(flaws)) / 10.0 <= moved + 0.051
+  }
+}
+
+// The keys move the knife by whole millimeters, which takes it exactly through corners of the
+// icing.
+test "seams along whole millimeters, with nothing taken, leave the icing whole" {
+  topping = Topping(10)
+  for x in [-91.0, 0.0, 91.0] {
+    for y in [-91.0, 0.0, 91.0] {
+      upright = divide([whole_cake()], Line { through: point(x, y), normal: polar(0.0) })
+      level =
+        divide(upright.front + upright.back, Line { through: point(x, y), normal: polar(pi / 2.0) })
+      expect breaks.in_icing(level.front + level.back, topping) == []
+    }
   }
 }
