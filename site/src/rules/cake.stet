@@ -13,8 +13,28 @@ pub fn Chunk.hull(self) -> List<Point> { polygon.hull(@pieces.flat_map(it => it.
 
 pub fn Chunk.moved(self, motion: Motion) -> Chunk {
   claim weight(result.pieces) == weight(@pieces)
+  claim is_carried(self, result, motion)
 
   Chunk { pieces: @pieces.map(it => it.moved(motion)) }
+}
+
+// Whether a chunk has the same pieces as before, each of the same shape and weight, and all of them
+// carried by the one motion.
+pub spec fn is_carried(before: Chunk, after: Chunk, motion: Motion) -> Bool {
+  after.pieces.size == before.pieces.size and every i, part in before.pieces {
+    identical(after.pieces[i], Piece { ..part, place: part.place.then(motion) })
+  }
+}
+
+// Whether the chunk with this index has been carried, and all the others lie where they did.
+pub spec fn is_pushed(before: Cake, after: Cake, index: Int, motion: Motion) -> Bool {
+  after.chunks.size == before.chunks.size and every i, chunk in before.chunks {
+    if i == index {
+      is_carried(chunk, after.chunks[i], motion)
+    } else {
+      identical(after.chunks[i], chunk)
+    }
+  }
 }
 
 pub spec fn pieces_of(chunks: [Chunk]) -> [Piece] { chunks.flat_map(chunk => chunk.pieces) }
@@ -95,6 +115,7 @@ pub fn Cake.move(edit self, index: Int, motion: Motion) {
   require 0 <= index < @chunks.size
 
   claim @eaten == old @eaten
+  claim is_pushed(old self, self, index, motion)
 
   @chunks[index] = @chunks[index].moved(motion)
 }

@@ -1,6 +1,6 @@
 // The years of one game: eating, mending, handing the cake back, and getting it again.
 import json { Json }
-import ./cake { Cake, pieces_of, weight_of }
+import ./cake { Cake, is_pushed, pieces_of, weight_of }
 import ./fitting { Grip, settle }
 import ./flaw { Flaw, Tenths }
 import ./knife { Knife }
@@ -94,6 +94,15 @@ pub fn Game.push(edit self, index: Int, wanted: Motion, grip: Grip) -> ignorable
   claim @cake.eaten == old @cake.eaten
   claim identical(self, Game { ..old self, cake: @cake })
   claim if old @stage is not :carving { identical(self, old self) }
+  claim if not result { identical(self, old self) }
+  claim if old @is_mending() and 0 <= index < old @cake.chunks.size {
+    match settle(old @cake, index, wanted, grip) {
+      some(motion) => result and is_pushed(old @cake, @cake, index, motion)
+      none => not result
+    }
+  } else {
+    not result
+  }
 
   if not @is_mending() or not (0 <= index < @cake.chunks.size) { return false }
   motion = settle(@cake, index, wanted, grip) else return false
@@ -103,7 +112,15 @@ pub fn Game.push(edit self, index: Int, wanted: Motion, grip: Grip) -> ignorable
 
 pub fn Game.hand_back(edit self) {
   spec allowed = old @tolerance()
-  claim identical(@cake, old @cake)
+  claim identical(@cake, old @cake) and @recipe == old @recipe
+
+  // The album gains the very cake that passed, and nothing otherwise.
+  claim if old @is_mending() and @stage is :passed {
+    identical(@album, old @album + [old @cake])
+  } else {
+    identical(@album, old @album)
+  }
+
   claim if not old @is_mending() { identical(self, old self) }
   claim if old @is_mending() {
     if neighbor.inspect(old @cake, old @recipe) returns flaws {

@@ -3,7 +3,7 @@ import ./champion
 import ./helpers { Stroke, upright_strip }
 import ./knife { Width }
 import ./piece { weigh }
-import ./plane { point, slide }
+import ./plane { distance, point, slide, turn_about }
 
 // Eats an upright strip, and closes the gap. Through the middle, it weighs 12.73 g a millimeter.
 fn steal(edit game: Game, x: F64, width: Width) {
@@ -53,6 +53,24 @@ test "a portion is from 40 g to what's left of the year's 200" {
   expect game.eat(upright_strip(0.0, 16)) fails Refusal.too_large
   game.eat(upright_strip(0.0, 10))
   expect game.refusal(73) is none and game.refusal(74) == :too_large
+}
+
+// The claims speak of a piece's shape as baked, and of its place. This looks at the two together.
+test "a thousand pushes neither stretch a chunk nor loosen its pieces" {
+  var game = champion.mended_in(3)
+  before = game.cake.chunks[0].pieces.flat_map(it => it.outline())
+  for i in 0..1000 {
+    wanted = turn_about(point(F64(i % 50), 7.0), 0.01).then(slide(point(0.3, -0.2)))
+    game.push(0, wanted, :key)
+  }
+
+  after = game.cake.chunks[0].pieces.flat_map(it => it.outline())
+  expect game.cake.chunks[0].pieces.size > 1 and distance(after[0], before[0]) > 10.0
+  for i in 0..before.size {
+    for j in 0..i {
+      expect distance(after[i], after[j]).is_near(distance(before[i], before[j]), 1e-6)
+    }
+  }
 }
 
 test "the cake can't be handed back untouched" {

@@ -81,8 +81,17 @@ pub fn Motion.apply_to_segment(self, segment: Segment) -> Segment {
   Segment { from: @apply(segment.from), to: @apply(segment.to) }
 }
 
+// Whether a turn stretches what it turns by no more than about this fraction.
+spec fn is_rigid(turn: Point, error: F64) -> Bool {
+  turn.x.abs() <= 2.0
+    and turn.y.abs() <= 2.0
+    and (turn.x * turn.x + turn.y * turn.y - 1.0).abs() <= error
+}
+
 // The turn is normalized so that rounding can't stretch a piece over thousands of moves.
 pub fn Motion.then(self, next: Motion) -> Motion {
+  claim if is_rigid(@turn, 0.01) and is_rigid(next.turn, 0.01) { is_rigid(result.turn, 1e-12) }
+
   Motion { turn: @turn.rotate(next.turn).normalize_or_zero(), shift: next.apply(@shift) }
 }
 
