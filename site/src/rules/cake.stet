@@ -48,7 +48,7 @@ pub type Cake { pub readonly chunks: List<Chunk>, pub readonly eaten: Grams }
 pub Cake is Json
 
 pub fn Cake.new() -> Cake {
-  claim result.eaten == 0
+  claim result.eaten == 0 and weight_of(result.chunks) == 2000
 
   Cake { chunks: [Chunk { pieces: [whole_cake()] }], eaten: 0 }
 }

@@ -1,6 +1,6 @@
 import math { pi }
 import ./helpers { Stroke, upright_strip }
-import ./plane { point, slide }
+import ./plane { point, slide, turn_about }
 
 fn weights(cake: Cake) -> List<Int> { cake.chunks.map(chunk => weigh(chunk.pieces)) }
 
@@ -49,6 +49,37 @@ test "a chunk can be picked from a little way off" {
   expect cake.chunk_near(point(50.0, 0.0), 5.0) == 0
   expect cake.chunk_near(point(-7.0, 0.0), 5.0) == 1
   expect cake.chunk_near(point(0.0, 0.0), 5.0) is none
+}
+
+// Where the cake that lies at this point was when it was baked, if there's any.
+fn baked_at(pieces: [Piece], at: Point) -> Point? {
+  part = try pieces.first_where(it => polygon.contains(it.outline(), at))
+  part.place.inverse().apply(at)
+}
+
+// How far a point is inside the knife's portion, worked out without its blades.
+fn depth_in(knife: Knife, at: Point) -> F64 {
+  along = (knife.to - knife.from).normalize_or_zero()
+  (ahead, aside) = ((at - knife.from).dot(along), (at - knife.from).cross(along).abs())
+  F64(knife.width) / 2.0 * (if knife.shape == :strip { 1.0 } else { ahead / 100.0 }) - aside
+}
+
+test "a cut takes what's under the knife, and moves nothing" (stroke: Stroke) {
+  var cake = Cake().cut(upright_strip(10.0, 8)).rest
+  cake.move(0, turn_about(point(14.0, -99.0), -0.2))
+  cut = cake.cut(stroke.knife())
+
+  // Crumbs go with the portion, even from the cut behind a wedge's tip.
+  solid_portion = cut.portion.filter(it => not it.is_crumb())
+  for i in 0..400 {
+    // A point right on a blade is on both of its sides, so the grid avoids round numbers.
+    at = point(F64(i % 20), F64(i / 20)) * 3.6 * pi - point(107.7, 106.9)
+    was = baked_at(cake.pieces(), at)
+    (kept, taken) = (baked_at(cut.rest.pieces(), at), baked_at(cut.portion, at))
+    expect (kept, taken) == (was, none) or (kept, taken) == (none, was)
+    if depth_in(stroke.knife(), at) > 0.001 { expect kept is none }
+    if depth_in(stroke.knife(), at) < -0.001 { expect baked_at(solid_portion, at) is none }
+  }
 }
 
 test "after any cuts, each piece weighs about what its size says" (strokes: List<Stroke>) {

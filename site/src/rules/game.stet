@@ -5,7 +5,7 @@ import ./fitting { Grip, settle }
 import ./flaw { Flaw, Tenths }
 import ./knife { Knife }
 import ./neighbor
-import ./piece { baked_grams }
+import ./piece { baked_grams, weight }
 import ./plane { Motion }
 
 // A portion has to weigh at least this many grams, and a year's portions at most `appetite`.
@@ -39,6 +39,9 @@ pub Game is Json
 fn eaten_by(album: [Cake]) -> Int { album.last()?.eaten else 0 }
 
 pub fn Game.new(recipe: Recipe) -> Game {
+  claim result.recipe == recipe and result.album.is_empty() and result.stage is :carving
+  claim result.cake.eaten == 0
+
   Game { recipe, cake: Cake(), album: [], stage: :carving }
 }
 
@@ -46,7 +49,13 @@ pub fn Game.year(self) -> Int {
   if @stage is :passed { @album.size } else { @album.size + 1 }
 }
 
-pub fn Game.tolerance(self) -> Tenths { neighbor.tolerance(@year()) }
+pub fn Game.tolerance(self) -> Tenths {
+  // It's 6.0 mm less 0.5 mm for each earlier year that the cake passed, down to 2.0 mm.
+  spec earlier_years = if @stage is :passed { @album.size - 1 } else { @album.size }
+  claim result == max(60 - 5 * earlier_years, 20)
+
+  neighbor.tolerance(@year())
+}
 
 // All that was eaten in the years when nobody noticed.
 pub fn Game.score(self) -> Int { eaten_by(@album) }
@@ -61,7 +70,11 @@ pub fn Game.helping(self) -> Int {
 pub fn Game.flaws(self) -> List<Flaw> { neighbor.inspect(@cake, @recipe) }
 
 // Once a year's appetite could finish the cake, the player has won.
-pub fn Game.is_won(self) -> Bool { @stage is :passed and @cake.eaten >= baked_grams - appetite }
+pub fn Game.is_won(self) -> Bool {
+  claim result == (@stage is :passed and weight_of(@cake.chunks) <= 200)
+
+  @stage is :passed and @cake.eaten >= baked_grams - appetite
+}
 
 // Why a portion of this weight can't be eaten now, if it can't.
 pub fn Game.refusal(self, grams: Int) -> Refusal? {
@@ -81,13 +94,24 @@ pub fn Game.eat(edit self, knife: Knife) {
 
   claim identical(self, Game { ..old self, cake: @cake })
 
+  // The knife's portion is eaten exactly when it's from 40 g to what's left of the year's 200.
+  claim if (old @cake).cut(knife) returns cut {
+    grams = weight(cut.portion)
+    succeeds == (old @stage is :carving and 40 <= grams <= 200 - old @helping())
+      and (fails or identical(@cake, cut.rest))
+  }
+
   rest = @cake.cut(knife).rest
   if @refusal(rest.eaten - @cake.eaten) is some(reason) { fail reason }
   @cake = rest
 }
 
 // The cake can be rearranged and handed back only after something has been taken from it.
-pub fn Game.is_mending(self) -> Bool { @stage is :carving and @helping() > 0 }
+pub fn Game.is_mending(self) -> Bool {
+  claim result == (@stage is :carving and @cake.eaten > @score())
+
+  @stage is :carving and @helping() > 0
+}
 
 // Returns false, and changes nothing, if the chunk can't go there or anywhere near.
 pub fn Game.push(edit self, index: Int, wanted: Motion, grip: Grip) -> ignorable Bool {
@@ -130,6 +154,7 @@ pub fn Game.hand_back(edit self) {
         :caught(found) => {
           found.tenths > allowed
             and (any flaw in flaws { identical(flaw, found) })
+            and flaws.all(flaw => flaw.tenths <= found.tenths)
             and @score() == old @score()
         }
       }
@@ -147,9 +172,9 @@ pub fn Game.hand_back(edit self) {
 
 pub fn Game.start_next_year(edit self) {
   claim identical(pieces_of(@cake.chunks), pieces_of(old @cake.chunks))
-  claim @cake.eaten == old @cake.eaten and identical(@album, old @album)
+  claim @cake.eaten == old @cake.eaten and identical(@album, old @album) and @recipe == old @recipe
   claim if old @stage is :passed and not old @is_won() {
-    @stage is :carving
+    @stage is :carving and @cake.chunks.size == 1
   } else {
     identical(self, old self)
   }

@@ -13,6 +13,8 @@ pub const tightening = 5
 pub fn tolerance(year: Int) -> Tenths {
   require year >= 1
 
+  claim result == max(60 - 5 * (year - 1), 20)
+
   max(first_tolerance - tightening * min(year - 1, 100), last_tolerance)
 }
 
