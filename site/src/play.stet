@@ -12,7 +12,7 @@ const family_recipe = 10
 var pushes = History<Game>.new(max_steps: 200)
 pub live can_undo = @pushes.can_undo()
 
-// Undo mustn't bring back what another tab has eaten.
+// Once another tab has changed the game, this one's pushes aren't the latest.
 live saved = storage.slot("game", Game(family_recipe), on.outside_change: @pushes.clear())
 pub live game = @saved.value
 
@@ -32,7 +32,7 @@ pub fn push(index: Int, wanted: Motion, grip: Grip) {
 
 pub fn undo_push() {
   var earlier = copy @game
-  if @pushes.undo(edit earlier) { @saved.set(earlier) }
+  if @pushes.undo(edit earlier) { _ = @saved.change(it => it.undo(earlier)) }
 }
 
 pub fn hand_back() {

@@ -1,5 +1,8 @@
-import test_tabs { css, open_tab, wait }
+import json
+import test_tabs { BrowserTab, css, open_tab, wait }
 import ./player { drag, finger_down, finger_move, gauges, get_verdict, ledger, pass_first_year }
+import ./rules/game { Refusal }
+import ./rules/helpers { upright_strip }
 
 with test_tabs
 
@@ -66,6 +69,36 @@ test "a drag doesn't carry over to a cake that another tab has changed" {
   wait(100ms)
   tab.finger_up()
   expect gauges(tab)[0] == "11.0 mm" and gauges(other)[0] == "11.0 mm"
+}
+
+// Changes the saved game as another tab would, while this one is frozen and doesn't hear of it.
+fn behind_its_back(tab: BrowserTab, change: fn(edit Game) fails Refusal) {
+  var newest = json.decode<Game>(tab.stored(:local, "game") else panic("nothing was saved"))
+  change(edit newest)
+  tab.store(:local, "game", json.encode(newest), is_heard: false)
+}
+
+// The second strip weighs 55 g. A push first makes the tab catch up, with an old game to undo to.
+test "Undo can't bring back a bite that this tab hasn't heard of" {
+  for keys in [["ctrl+z", "ctrl+z"], ["left", "ctrl+z"]] {
+    tab = open_tab("/", browser: keys[0])
+    tab.click("Eat 127 g")
+    tab.press("left")
+    behind_its_back(tab, (edit it) => it.eat(upright_strip(-50.0, 5)))
+    for key in keys { tab.press(key) }
+    tab.reload()
+    expect ledger(tab) == ["0 g", "182 g", "1,818 g", "2,000 g"]
+  }
+}
+
+test "Undo can't take back a verdict that this tab hasn't heard of" {
+  tab = open_tab("/")
+  tab.click("Eat 127 g")
+  tab.press("left")
+  behind_its_back(tab, (edit it) => it.hand_back())
+  tab.click("Undo")
+  tab.reload()
+  expect tab.is_visible("Caught in year 1")
 }
 
 test "a damaged save starts a new game" {

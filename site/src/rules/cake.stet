@@ -37,6 +37,18 @@ pub spec fn is_pushed(before: Cake, after: Cake, index: Int, motion: Motion) -> 
   }
 }
 
+// Whether nothing differs but where the pieces lie.
+pub spec fn is_rearranged(before: Cake, after: Cake) -> Bool {
+  after.eaten == before.eaten
+    and after.chunks.size == before.chunks.size
+    and every i, chunk in before.chunks {
+      after.chunks[i].pieces.size == chunk.pieces.size and every j, part in chunk.pieces {
+        after.chunks[i].pieces[j].shape == part.shape
+          and after.chunks[i].pieces[j].grams == part.grams
+      }
+    }
+}
+
 pub spec fn pieces_of(chunks: [Chunk]) -> [Piece] { chunks.flat_map(chunk => chunk.pieces) }
 
 pub spec fn weight_of(chunks: [Chunk]) -> Int { chunks.sum(chunk => weight(chunk.pieces)) }
@@ -118,6 +130,22 @@ pub fn Cake.move(edit self, index: Int, motion: Motion) {
   claim is_pushed(old self, self, index, motion)
 
   @chunks[index] = @chunks[index].moved(motion)
+}
+
+// Whether the two have the same pieces in the same chunks, wherever those lie.
+pub fn Cake.has_pieces_of(self, other: Cake) -> Bool {
+  claim result == is_rearranged(self, other)
+
+  if @eaten != other.eaten or @chunks.size != other.chunks.size { return false }
+  for i, chunk in @chunks {
+    others = other.chunks[i].pieces
+    if chunk.pieces.size != others.size { return false }
+    for j, part in chunk.pieces {
+      if part.shape != others[j].shape or part.grams != others[j].grams { return false }
+    }
+  }
+
+  true
 }
 
 // A year in the tin sticks all of the pieces together, just as they lie.

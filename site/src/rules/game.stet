@@ -1,6 +1,6 @@
 // The years of one game: eating, mending, handing the cake back, and getting it again.
 import json { Json }
-import ./cake { Cake, is_pushed, pieces_of, weight_of }
+import ./cake { Cake, is_pushed, is_rearranged, pieces_of, weight_of }
 import ./fitting { Grip, settle }
 import ./flaw { Flaw, Tenths }
 import ./knife { Knife }
@@ -131,6 +131,17 @@ pub fn Game.push(edit self, index: Int, wanted: Motion, grip: Grip) -> ignorable
   if not @is_mending() or not (0 <= index < @cake.chunks.size) { return false }
   motion = settle(@cake, index, wanted, grip) else return false
   @cake.move(index, motion)
+  true
+}
+
+// Puts the chunks back where they lay in an earlier game. Returns false, and changes nothing, if
+// more than pushes lie between the two.
+pub fn Game.undo(edit self, earlier: Game) -> ignorable Bool {
+  claim result == (old @is_mending() and is_rearranged(old @cake, earlier.cake))
+  claim identical(self, if result { Game { ..old self, cake: earlier.cake } } else { old self })
+
+  if not @is_mending() or not @cake.has_pieces_of(earlier.cake) { return false }
+  @cake = earlier.cake
   true
 }
 

@@ -73,6 +73,20 @@ test "a thousand pushes neither stretch a chunk nor loosen its pieces" {
   }
 }
 
+test "Undo takes back pushes, but not a bite, another cut of the same weight, or a verdict" {
+  var game = Game(1), mirrored = Game(1)
+  game.eat(upright_strip(20.0, 4))
+  mirrored.eat(upright_strip(-20.0, 4))
+  unpushed = game
+  game.push(0, slide(point(5.0, 5.0)), :hand)
+  expect not game.undo(Game(1))
+  expect mirrored.cake.eaten == game.cake.eaten and not game.undo(mirrored)
+  expect game != unpushed and game.undo(unpushed) and game == unpushed
+
+  game.hand_back()
+  expect not game.undo(unpushed) and game.stage != :carving
+}
+
 test "the cake can't be handed back untouched" {
   var game = Game(1)
   game.hand_back()
