@@ -3,7 +3,6 @@ import ./picture/mouthful { Mouthful }
 import ./play
 import ./rules/cake { Cake }
 import ./rules/fitting { within_reach }
-import ./rules/game { Refusal }
 import ./rules/knife { Knife, Shape, narrowest, widest }
 import ./rules/piece { weigh }
 import ./rules/plane { Point, Segment, distance, point, turn_about }
@@ -76,7 +75,7 @@ pub fn eat() {
     progress: 0.0,
   }
 
-  play.eat(@knife) catch Refusal(_) { return }
+  if not play.eat(@knife) { return }
   put_down()
   chew(bite)
 }

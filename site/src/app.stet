@@ -1,13 +1,21 @@
 import ./album { Album }
+import ./best
 import ./board { Board }
 import ./gauges { Gauges }
 import ./keys
 import ./ledger { Ledger }
 import ./menu { Menu }
 import ./outcome { NextStep, Outcome }
+import ./play
 import ./portrait { Neighbor }
+import ./readings
+import ./sounds
 import ./tools { Tools }
 import ./visit
+
+// No handler, action or task changes the saved game but by a move of the rules. Each of the other
+// three is one line that saves a slot of its own.
+claim never uses Storage.set except [play.make, best.offer, readings.show, sounds.toggle]
 
 view Page() {
   <main class="game light" on.keydown={keys.press(event)}>

@@ -1,5 +1,5 @@
 // Where every gram has gone.
-import ./play
+import ./best
 import ./rules/piece { baked_grams }
 import ./visit
 
@@ -19,8 +19,8 @@ pub view Ledger() {
       <div><dt>"On the plate"</dt><dd>{in_grams(@game.cake.remaining())}</dd></div>
       <div class="total"><dt>"As baked"</dt><dd>{in_grams(baked_grams)}</dd></div>
     </dl>
-    if play.earlier_best > 0 {
-      <p class="best">"Your best is {in_grams(max(play.earlier_best, @game.score()))}"</p>
+    if best.score > 0 {
+      <p class="best">"Your best is {in_grams(max(best.score, @game.score()))}"</p>
     }
   </section>
 }

@@ -1,9 +1,11 @@
 // The game that's being played, which is saved at every change. Only pushes can be undone.
 import storage
 import extra/undo { History }
+import ./best
 import ./rules/fitting { Grip }
 import ./rules/game { Game, Recipe }
 import ./rules/knife { Knife }
+import ./rules/moves { Move }
 import ./rules/plane { Motion }
 
 // Everyone's first cake is this one, on which the knife starts in a forgiving place.
@@ -16,34 +18,37 @@ pub live can_undo = @pushes.can_undo()
 live saved = storage.slot("game", Game(family_recipe), on.outside_change: @pushes.clear())
 pub live game = @saved.value
 
-// The best score of any earlier game.
-live record = storage.slot("best", 0)
-pub live earlier_best = @record.value
+// This is the only way to change the game, as app.stet claims.
+fn make(move: Move) -> ignorable Bool { @saved.change(it => moves.make(move, edit it)) }
 
-pub fn eat(knife: Knife) {
-  @saved.change(it => it.eat(knife))
+// Returns false if the portion is refused.
+pub fn eat(knife: Knife) -> Bool {
+  if not make(:eat(knife)) { return false }
   @pushes.clear()
+  true
 }
 
 pub fn push(index: Int, wanted: Motion, grip: Grip) {
   before = @game
-  if @saved.change(it => it.push(index, wanted, grip)) { @pushes.record(before) }
+  if make(:push(index, wanted, grip)) { @pushes.record(before) }
 }
 
 pub fn undo_push() {
   var earlier = copy @game
-  if @pushes.undo(edit earlier) { _ = @saved.change(it => it.undo(earlier)) }
+  if @pushes.undo(edit earlier) { make(:undo(earlier)) }
 }
 
 pub fn hand_back() {
-  @saved.change(it => it.hand_back())
+  make(:hand_back)
   @pushes.clear()
 }
 
-pub fn start_next_year() { @saved.change(it => it.start_next_year()) }
+pub fn start_next_year() { make(:start_next_year) }
 
 pub fn start_over(recipe: Recipe) {
-  @record.set(max(@earlier_best, @game.score()))
-  @saved.set(Game(recipe))
+  // Another tab may have scored more since this one last heard.
+  @saved.read_again()
+  best.offer(@game.score())
+  make(:start_over(recipe))
   @pushes.clear()
 }

@@ -1,6 +1,7 @@
 import json
 import test_tabs { BrowserTab, css, open_tab, wait }
 import ./player { drag, finger_down, finger_move, gauges, get_verdict, ledger, pass_first_year }
+import ./rules/champion
 import ./rules/game { Refusal }
 import ./rules/helpers { upright_strip }
 
@@ -99,6 +100,21 @@ test "Undo can't take back a verdict that this tab hasn't heard of" {
   tab.click("Undo")
   tab.reload()
   expect tab.is_visible("Caught in year 1")
+}
+
+test "a new cake can't lower a best score that this tab hasn't heard of" {
+  tab = open_tab("/")
+  tab.store(:local, "best", "900", is_heard: false)
+  tab.click("New cake")
+  tab.reload()
+  expect tab.texts(css(".best")) == ["Your best is 900 g"]
+}
+
+test "a new cake keeps the score of a year that this tab hasn't heard of" {
+  tab = open_tab("/")
+  tab.store(:local, "game", json.encode(champion.mended_in(2)), is_heard: false)
+  tab.click("New cake")
+  expect tab.texts(css(".best")) == ["Your best is 151 g"]
 }
 
 test "a damaged save starts a new game" {

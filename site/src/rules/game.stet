@@ -33,8 +33,42 @@ pub type Game {
   claim if @stage is :passed { not @album.is_empty() and @cake.eaten == eaten_by(@album) }
   // Nobody stands accused over a flaw that's within the year's tolerance.
   claim if @stage is :caught(found) { found.tenths > neighbor.tolerance(@album.size + 1) }
+  claim every method { is_fair_change(old self, self) }
 
 pub Game is Json
+
+// What a player can count on from one moment of a game to the next, whatever is done to it.
+pub spec fn is_fair_change(before: Game, after: Game) -> Bool {
+  after.recipe == before.recipe
+    and after.cake.eaten >= before.cake.eaten
+    and after.score() >= before.score()
+    and match before.stage {
+      :carving => is_fairly_judged(before, after)
+      :passed => {
+        identical(pieces_of(after.cake.chunks), pieces_of(before.cake.chunks))
+          and identical(after.album, before.album)
+          and after.stage is not :caught(_)
+      }
+      :caught(_) => identical(after, before)
+    }
+}
+
+// A verdict is on the cake as it lay, and only a cake that passed gets into the album.
+spec fn is_fairly_judged(before: Game, after: Game) -> Bool {
+  match after.stage {
+    :carving => identical(after.album, before.album)
+    :passed => {
+      before.flaws().all(flaw => flaw.tenths <= before.tolerance())
+        and identical(after.cake, before.cake)
+        and identical(after.album, before.album + [before.cake])
+    }
+    :caught(found) => {
+      (any flaw in before.flaws() { identical(flaw, found) })
+        and identical(after.cake, before.cake)
+        and identical(after.album, before.album)
+    }
+  }
+}
 
 fn eaten_by(album: [Cake]) -> Int { album.last()?.eaten else 0 }
 
