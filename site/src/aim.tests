@@ -45,6 +45,14 @@ test "the knife can be carried by its band or swung by a handle, and a click lea
   expect tab.is_enabled("Eat 102 g")
 }
 
+// The knife starts from (0, -110) to (0, 120). From (80, -110), it passes 39.4 mm from the middle,
+// where the cake is 184 mm across.
+test "the knife's first handle swings it about the second" {
+  tab = open_tab("/")
+  drag(tab, (0.0, -110.0), (80.0, -110.0))
+  expect tab.is_enabled("Eat 117 g")
+}
+
 // 11.4 degrees of the 360 is 63 g.
 test "a wedge has its tip where the drag began" {
   tab = open_tab("/")

@@ -2,6 +2,8 @@ import json
 import test_tabs { css, open_tab, wait }
 import ./player { drag, get_verdict, ledger, pass_first_year }
 import ./rules/champion
+import ./rules/plane { point }
+import ./rules/polygon
 
 with test_tabs
 
@@ -40,4 +42,24 @@ test "each picture is of its own year, so a late one is smaller" {
 
   // A seam runs through the middle, where the smoothed edges of two pieces aren't quite opaque.
   expect tab.color_at(last, size / 2.0, size / 2.0).a > 240
+}
+
+// A picture reaches 114 mm each way from a point 4 mm below the cake's middle. This looks along the
+// row through that middle, except near the rim, where the cake's side and its shadow are drawn.
+test "each picture is as wide as the cake that passed that year" {
+  tab = open_tab("/")
+  tab.store(:local, "game", json.encode(champion.mended_in(14)))
+  get_verdict(tab)
+  for year in [1, 2, 7, 14] {
+    cake = champion.mended_in(year).cake.matured()
+    rim = cake.chunks[0].hull()
+    picture = css(".album li:nth-child({year}) canvas")
+    scale = tab.bounding_box(picture).width / 228.0
+    for x in -110..=110 by 4 {
+      at = cake.center() + point(F64(x), 0.0)
+      if polygon.edges(rim).any(edge => edge.distance_to(at) < 5.0) { continue }
+      is_solid = tab.color_at(picture, (F64(x) + 114.0) * scale, 110.0 * scale).a > 200
+      expect is_solid == polygon.contains(rim, at)
+    }
+  }
 }

@@ -56,3 +56,12 @@ test "Escape drops a drag, and other keys wait until it's over" {
   tab.pointer_up()
   expect gauges(tab)[0] == "10.0 mm" and sight_at(tab, 0.0, 25.0) == :pale
 }
+
+// The strip turns 45 degrees about its middle, at (30, 5), and then passes 24.7 mm from the cake's.
+// Turned the other way, it would pass at 17.7 mm and weigh 125 g.
+test "E turns the knife clockwise" {
+  tab = open_tab("/")
+  press_times(tab, "right", 30)
+  press_times(tab, "e", 45)
+  expect tab.is_enabled("Eat 123 g")
+}

@@ -2,6 +2,8 @@ import json
 import test_tabs { css, open_tab, wait }
 import ./player { color_at, drag, gauges, get_verdict, ledger, pass_first_year, sight_at }
 import ./rules/champion
+import ./rules/helpers { upright_strip }
+import ./rules/topping { Topping }
 
 with test_tabs
 
@@ -64,6 +66,38 @@ test "she rings the flaw that she objects to, and says what it is" {
     "You didn't get away with a gram.",
   ]
   for (x, y) in [(76.0, 0.0), (94.0, 0.0), (85.0, -9.0)] { expect sight_at(tab, x, y) == :cherry }
+}
+
+// The strip is from x = 0 to 10, so it leaves just half of the middle cherry.
+test "she names a half cherry, and rings it" {
+  tab = open_tab("/")
+  for _ in 0..5 { tab.press("right") }
+  tab.click("Eat 127 g")
+  drag(tab, (50.0, 0.0), (40.0, 0.0))
+  get_verdict(tab)
+  expect tab.is_visible("She's pointing at a half cherry that measures 9.0 mm.")
+  expect sight_at(tab, 9.0, 0.0) == :cherry and sight_at(tab, 5.0, 0.0) == :cake
+}
+
+test "another recipe's icing and cherries are drawn where she looks for them" {
+  tab = open_tab("/")
+  var opened = Game(4321)
+  opened.eat(upright_strip(0.0, 4))
+  tab.store(:local, "game", json.encode(opened))
+  tab.click("Hints")
+  topping = Topping(4321)
+  for at in topping.cherries.filter(it => it.x.abs() > 15.0) {
+    expect sight_at(tab, at.x + 8.4, at.y) == :cherry and sight_at(tab, at.x + 9.6, at.y) == :cake
+  }
+
+  for i, at in topping.loops[1] {
+    if i % 12 == 0 and at.x.abs() > 6.0 { expect sight_at(tab, at.x, at.y) == :pale }
+  }
+
+  // The hints are about that recipe too.
+  tab.click("Hints")
+  icing = opened.flaws().filter(it => it.kind == :icing).map(it => Int(it.tenths)).max() else 0
+  expect gauges(tab)[1] == readings.in_millimeters(icing)
 }
 
 test "the year that she notices doesn't score, and the same cake can be tried again" {

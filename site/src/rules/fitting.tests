@@ -1,3 +1,4 @@
+import ./champion
 import ./helpers { Stroke, upright_strip }
 import ./knife { Knife }
 import ./plane { distance, origin }
@@ -46,7 +47,14 @@ fn shared_area(a: [Point], b: [Point]) -> F64 {
 }
 
 test "no shoving makes pieces overlap or leave the table" (stroke: Stroke, shoves: List<Shove>) {
-  var cake = halves().cut(stroke.knife()).rest
+  expect_apart_after(halves().cut(stroke.knife()).rest, shoves)
+}
+
+test "nor does it when the chunks have old seams" (stroke: Stroke, shoves: List<Shove>) {
+  expect_apart_after(champion.mended_in(4).cake.cut(stroke.knife()).rest, shoves)
+}
+
+fn expect_apart_after(take cake: Cake, shoves: [Shove]) {
   for shove in shoves[..min(shoves.size, 6)] {
     index = Int(shove.chunk) % cake.chunks.size
     turn = turn_about(polygon.center(cake.chunks[index].hull()), F64(shove.degrees).to_radians())

@@ -58,3 +58,8 @@ test "two neat cakes side by side don't pass for one" {
   both = lens + lens.map(it => it.moved(slide(point(171.0, 0.0))))
   expect find(lens).is_empty() and worst_size(find(both)) == 300
 }
+
+// The chord at x = 99.5 is 20 mm long, and a little less on a cake that has corners.
+test "a thin slice off the edge is a bare face, and counts for its length" {
+  expect 195 <= largest(Cake().cut(upright_strip(109.5, 20)).rest) <= 200
+}
