@@ -24,33 +24,49 @@ The brief left these open.
 - She overlooks 6.0 mm in the first year, and 0.5 mm less each year, down to 2.0 mm. So a seam that passed once can be caught later, unless you eat it.
 - Flaws are measured to a tenth of a millimeter, up to 30 mm.
   - A **notch** is how far the cake is from a ribbon pulled tight around it, or how far a cut face is from the cake in front of it. A bare face counts for no more than its own length.
-  - A **break in the icing** is how far a line's cut end is from the nearest end across the cut. An end on the same face or the same piece isn't across it, so a cut that takes only the tip off a bend breaks the line. Ends on opposite faces that were across a cut still count once they've slid past each other.
+  - A **break in the icing** is how far a line's cut end is from the nearest end across the cut, or at most 1 mm behind it. An end on the same face or the same piece isn't across it, so a cut that takes only the tip off a bend breaks the line. Ends on opposite faces that were across a cut still count once they've slid past each other.
   - A **half cherry** is how far its cut side is from one that faces it on another piece, and counts for no more than its thinner part.
 - The pieces that pass are stuck together by next year, and only the knife parts them.
 - The score leaves out the year in which she notices. If the cake passes at 200 g or less, you've won.
+
+**An open question.** The icing is judged by the middle of its line. A cut that goes just past the middle of a bend leaves nearly half of the line's width, and is still a break of 30+ mm. Should such a nick count for less, as a grazed cherry does?
 
 ## What's proved
 
 The claims are in site/src/rules, and are about calls that return.
 
 - **The weights add up.** The pieces on the plate and what's been eaten are whole grams, and always total 2,000. So do the score, this year's helping and the pieces.
-- **She objects only beyond the tolerance.** A cake that's handed back passes exactly when no flaw that was measured on it is over that year's tolerance. Otherwise she names one of those flaws, which has a place and is over the tolerance. Finding and measuring the flaws is only tested, and so are the tolerance's figures.
-- **Each year starts with exactly the pieces left the year before,** with the same shapes, places and weights. Handing the cake back doesn't change it, and no cut or push can until the next year starts.
-- A portion is at least 40 g, a year's portions are at most 200 g, and the cake is never all gone. Passing adds the year's helping to the score, and being caught adds nothing.
+- **She objects only beyond the tolerance.** A cake that's handed back passes exactly when no flaw that was measured on it is over that year's tolerance, whose figures are those above. Otherwise she names the largest of those flaws, which has a place. Finding and measuring the flaws is only tested.
+- **Each year starts with exactly the pieces left the year before,** with the same shapes, places and weights, as one chunk. Handing the cake back doesn't change it, and nothing can until the next year starts, short of a new game.
+- **A push moves one chunk.** All of its pieces go by the same motion and keep their weights and their shapes as baked, and the other chunks stay where they lie. That the motion doesn't stretch a piece is proved for joining two turns, and only tested from the player's hand to the plate.
+- **Undo only moves pieces.** It's accepted just while the cake is being mended, and only if it leaves the same pieces in the same chunks. That they go back to where they last were is only tested.
+- **The album gains exactly the cake that passed,** and never loses or changes one. Drawing it is only tested.
+- **A portion is eaten exactly when it's allowed:** before the cake is handed back, and from 40 g to what's left of the year's 200. The cake is never all gone. Which pieces the knife takes is only tested.
+- Passing adds the year's helping to the score, and being caught adds nothing. Until a new game, nothing eaten comes back, the score never falls, and being caught is final. Any method that's added to Game has to keep that too.
+
+**The page changes the saved game only by those rules.** By a claim in site/src/app.stet, the compiler refuses any write to storage except through four functions of one line each. `play.make` applies a move to the newest saved game, and the other three save the best score, Hints and Sound. What those four lines do, and which move a control asks for, is only tested.
+
+## What's checked as it runs
+
+A saved game is checked as it's read. If its weights don't add up, its helping is too large, or it's caught for a flaw within the tolerance, a new game starts. Its shapes and places are taken on trust. If two tabs save within a few milliseconds, one's move can be lost.
 
 ## What's only tested
 
-- That a flaw is really there to see. Tests compare sizes with figures worked out by hand, look at the spot where she points, and check that seams with nothing taken from them are never flaws.
-- That a piece's weight matches its size, and that pieces never overlap or leave the table.
+- That a flaw is really there to see.
+  - On generated cakes, a second measurement that shares only basic geometry with hers has to confirm each flaw's kind, place and size. It confirms nothing on a sound rim, an unbroken line or a whole cherry. Both follow the rules above, so it can't show that those are fair.
+  - Her largest flaw of each kind is short of the true one by no more than 1 mm for a notch, 0.5 mm for a cherry, or rounding for the icing.
+  - With nothing eaten, no flaw is larger than the pieces were moved.
+  - Some sizes were worked out by hand, and the canvas has the icing and the cherries where she looks for them.
+- That a cut takes what's under the knife, that a piece's weight matches its size, and that pieces never overlap or leave the table.
 - That the game can be won: a test replays a 14-year game.
-- The page: its figures, some of the canvas's pixels, dragging, touch, keys, Undo, saving and a second tab.
+- The page: its figures, some of the canvas's pixels, dragging, touch, keys, Undo, saving, and a second tab, including one that has missed a change.
 
 How it looks was checked by eye. The sounds run in the tests, but nobody has listened to them.
 
 ## The code
 
-- site/src/rules has the geometry, the cake, the inspection and the game, with no vars or views.
+- site/src/rules has the geometry, the cake, the inspection, the game and its moves, with no vars or views.
 - site/src/picture draws on the canvas.
-- site/src has the state (play, aim, mend, visit, readings), the input (pointer, keys) and the views.
+- site/src has the state (play, best, aim, mend, visit, readings), the input (pointer, keys) and the views.
 
 It uses Stet's look, icons, dialog, shortcuts, storage and undo. It leaves out extra/gestures, which pans and zooms a whole picture and can't turn anything, and extra/data_table, since the ledger is four fixed figures and the album is a row of pictures.
