@@ -24,7 +24,7 @@ The brief left these open.
 - She overlooks 6.0 mm in the first year, and 0.5 mm less each year, down to 2.0 mm. So a seam that passed once can be caught later, unless you eat it.
 - Flaws are measured to a tenth of a millimeter, up to 30 mm.
   - A **notch** is how far the cake is from a ribbon pulled tight around it, or how far a cut face is from the cake in front of it. A bare face counts for no more than its own length.
-  - A **break in the icing** is how far a line's cut end is from the nearest end across the cut, or at most 1 mm behind it. An end on the same face or the same piece isn't across it, so a cut that takes only the tip off a bend breaks the line. Ends on opposite faces that were across a cut still count once they've slid past each other.
+  - A **break in the icing** is how far a line's cut end is from the nearest end across the cut. An end on the same face or the same piece isn't across it, so a cut that takes only the tip off a bend breaks the line. An end that faces back may lie up to 1 mm behind the cut, or farther if the two were across a cut as baked and have slid past each other.
   - A **half cherry** is how far its cut side is from one that faces it on another piece, and counts for no more than its thinner part.
 - The pieces that pass are stuck together by next year, and only the knife parts them.
 - The score leaves out the year in which she notices. If the cake passes at 200 g or less, you've won.
