@@ -45,6 +45,15 @@ test "an old seam that passed can fail once she looks harder" {
   expect neighbor.objection(game.flaws(), game.tolerance()) is some(Flaw { tenths: 60, .. })
 }
 
+// The strip goes just past the middle of a bend in the flower, and leaves over a third of its
+// width.
+test "she doesn't object to a line of icing that's only nicked" {
+  var game = Game(10)
+  steal(edit game, 39.0, 4)
+  game.hand_back()
+  expect game.stage == :passed
+}
+
 test "a portion is from 40 g to what's left of the year's 200" {
   var game = Game(1)
   expect [39, 40, 200, 201].map(grams => game.refusal(grams))
