@@ -11,9 +11,10 @@ import ./knife { Knife }
 import ./neighbor { inspect }
 import ./notches
 import ./piece { Piece, divide, whole_cake }
-import ./plane { Line, angle_between, origin, point, polar, slide, turn_about }
+import ./plane { Line, Point, angle_between, distance, origin, point, polar, slide, turn_about }
+import ./polygon
 import ./surveyor { Survey }
-import ./topping { Topping }
+import ./topping { Topping, icing_width }
 
 fn expect_agreement(cake: Cake, recipe: Int) {
   (flaws, survey) = (inspect(cake, recipe), Survey(cake.pieces(), Topping(recipe)))
@@ -129,6 +130,55 @@ test "with nothing eaten, no flaw is larger than the pieces were moved" (recipe:
       notches.find(pieces) + breaks.in_icing(pieces, topping) + breaks.in_cherries(pieces, topping)
     expect F64(worst_size(flaws)) / 10.0 <= moved + 0.051
   }
+}
+
+// A point on the middle of a line of icing, and the way from there to the line's edge.
+data Dab { at: Point, aside: Point }
+
+const dab_spacing = 0.05
+
+fn dabs_along(points: [Point]) -> List<Dab> {
+  polygon.edges(points).flat_map(stretch => stretch.samples(dab_spacing)[1..]
+    .map(at => Dab { at, aside: stretch.line().normal * (icing_width / 2.0) }))
+}
+
+// This goes by the line as it's painted, with its width. It shaves a bend by up to that width past
+// its middle, and then runs seams through the spot.
+test "a break in the icing is no longer than the stretch where none of it shows" (
+  recipe: u8,
+  seed: u32,
+) {
+  topping = Topping(recipe)
+  var rng = random.new(seed)
+  dabs = dabs_along(topping.loops[rng.below(2)])
+  bend = rng.below(dabs.size)
+  outward = dabs[bend].aside.normalize_or_zero() * (if rng.below(2) == 0 { 1.0 } else { -1.0 })
+  blade = Line { through: dabs[bend].at, normal: outward }.advanced(-icing_width * rng.float())
+  var pieces = divide([whole_cake()], blade).back
+  for _ in 0..rng.below(4) {
+    through = dabs[bend].at + polar(7.0 * rng.float(), 5.0 * rng.float())
+    sides = divide(pieces, Line { through, normal: polar(7.0 * rng.float()) })
+    pieces = sides.front + sides.back
+  }
+
+  var bare = 0.0, ends = List<Point>()
+  for step in [-1, 1] {
+    var i = bend
+    while blade.height_of(dabs[i].at) > 0.0 {
+      edges = [dabs[i].at - dabs[i].aside, dabs[i].at + dabs[i].aside]
+      if edges.all(at => blade.height_of(at) > 0.0) { bare += dab_spacing }
+
+      // She'd object in any year to a stretch that's longer than this.
+      if bare > 6.0 { return }
+      i = (i + step).floor_mod(dabs.size)
+    }
+
+    ends.push(dabs[i].at)
+  }
+
+  flaws = breaks.in_icing(pieces, topping)
+  at_ends = flaws.filter(flaw => ends.any(end => distance(end, flaw.at) <= dab_spacing))
+  expect F64(worst_size(at_ends)) / 10.0 <= bare + 3.0 * dab_spacing
 }
 
 // The keys move the knife by whole millimeters, which takes it exactly through corners of the
