@@ -24,12 +24,11 @@ The brief left these open.
 - She overlooks 6.0 mm in the first year, and 0.5 mm less each year, down to 2.0 mm. So a seam that passed once can be caught later, unless you eat it.
 - Flaws are measured to a tenth of a millimeter, up to 30 mm.
   - A **notch** is how far the cake is from a ribbon pulled tight around it, or how far a cut face is from the cake in front of it. A bare face counts for no more than its own length.
-  - A **break in the icing** is how far a line's cut end is from the nearest end across the cut. An end on the same face or the same piece isn't across it, so a cut that takes only the tip off a bend breaks the line. An end that faces back may lie up to 1 mm behind the cut, or farther if the two were across a cut as baked and have slid past each other.
+  - A **break in the icing** is how far a line's cut end is from the nearest end across the cut. An end on the same face or the same piece isn't across it. An end that faces back may lie up to 1 mm behind the cut, or farther if the two were across a cut as baked and have slid past each other.
+  - The line is 3 mm wide, so a cut that **takes the tip off a bend** may only nick it. Two ends that head toward each other, and aren't on opposite faces, count only for the stretch between them where all of that width was cut away.
   - A **half cherry** is how far its cut side is from one that faces it on another piece, and counts for no more than its thinner part.
 - The pieces that pass are stuck together by next year, and only the knife parts them.
 - The score leaves out the year in which she notices. If the cake passes at 200 g or less, you've won.
-
-**An open question.** The icing is judged by the middle of its line. A cut that goes just past the middle of a bend leaves nearly half of the line's width, and is still a break of 30+ mm. Should such a nick count for less, as a grazed cherry does?
 
 ## What's proved
 
@@ -56,6 +55,7 @@ A saved game is checked as it's read. If its weights don't add up, its helping i
   - On generated cakes, a second measurement that shares only basic geometry with hers has to confirm each flaw's kind, place and size. It confirms nothing on a sound rim, an unbroken line or a whole cherry. Both follow the rules above, so it can't show that those are fair.
   - Her largest flaw of each kind is short of the true one by no more than 1 mm for a notch, 0.5 mm for a cherry, or rounding for the icing.
   - With nothing eaten, no flaw is larger than the pieces were moved.
+  - Where a cut has shaved a bend in the icing, the break is no longer than the stretch where none of the painted line is left.
   - Some sizes were worked out by hand, and the canvas has the icing and the cherries where she looks for them.
 - That a cut takes what's under the knife, that a piece's weight matches its size, and that pieces never overlap or leave the table.
 - That the game can be won: a test replays a 14-year game.

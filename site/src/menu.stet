@@ -60,7 +60,10 @@ view Help(on.close) {
     <h3>"What Mrs. Pruitt measures"</h3>
     <ul>
       <li><b>"Notches: "</b> "a gap, a dent in the outline, or a cut side left bare."</li>
-      <li><b>"Icing: "</b> "how far the cut end of a line is from an end across the cut."</li>
+      <li>
+        <b>"Icing: "</b> "how far the cut end of a line is from an end across the cut. "
+        "A bend that has lost its tip counts only where the whole line is gone."
+      </li>
       <li>
         <b>"Cherries: "</b> "how far a cut cherry is from a partner. A thin sliver counts for less."
       </li>

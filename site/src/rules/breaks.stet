@@ -2,7 +2,7 @@
 import ./flaw { Flaw, measured, ruler }
 import ./piece { Piece }
 import ./plane { Line, Point, Segment, distance }
-import ./topping { Topping, cherry_radius }
+import ./topping { Topping, cherry_radius, icing_width }
 
 // A partner has to be on another piece and across the cut. One whose face looks back at the cut
 // may be this far behind it, since a seam needn't be straight.
@@ -12,22 +12,28 @@ const leeway = 1.0
 const hair = 1e-6
 
 // Where a line of icing runs into a cut face of the piece with this index. Each Line is that face,
-// and goes through the end: one as it lies, and one where it was in the cake as baked.
-data LooseEnd { face: Line, baked_face: Line, piece: Int }
+// and goes through the end: one as it lies, and one where it was in the cake as baked. The middle
+// of the line went on to `fades_at` before the last of its width was off the piece.
+data LooseEnd { face: Line, baked_face: Line, piece: Int, fades_at: Point }
 
 fn LooseEnd.at(self) -> Point { @face.through }
 
+// The part of the face along which the line tapers away.
+fn LooseEnd.tail(self) -> Segment { Segment { from: @at(), to: @face.nearest_to(@fades_at) } }
+
 // A break is as large as the distance from a loose end to the nearest one that could continue it.
 pub fn in_icing(pieces: [Piece], topping: Topping) -> List<Flaw> {
-  icing = topping.icing()
   var ends = List<LooseEnd>()
-  for index, part in pieces { ends.append(loose_ends(part, index, icing)) }
+  for icing in topping.icing() {
+    for index, part in pieces { ends.append(loose_ends(part, index, icing)) }
+  }
 
   var flaws = List<Flaw>()
   for end in ends {
     var gap = F64(ruler)
     for other in ends {
       if end.could_join(other) { gap = min(gap, distance(end.at(), other.at())) }
+      if end.shares_nick_with(other) { gap = min(gap, end.tail().gap_to(other.tail())) }
     }
 
     if measured(:icing, end.at(), gap) is some(found) { flaws.push(found) }
@@ -40,8 +46,21 @@ pub fn in_icing(pieces: [Piece], topping: Topping) -> List<Flaw> {
 // each other. They were still across the cut as baked, unlike the ends at an old seam behind it.
 fn LooseEnd.could_join(self, other: LooseEnd) -> Bool {
   if other.piece == @piece { return false }
-  is_opposite = @face.normal.dot(other.face.normal) < -0.9
-  is_across(@face, other.face) or (is_opposite and is_across(@baked_face, other.baked_face))
+  is_across(@face, other.face) or (@is_opposite(other) and is_across(@baked_face, other.baked_face))
+}
+
+fn LooseEnd.is_opposite(self, other: LooseEnd) -> Bool {
+  @face.normal.dot(other.face.normal) < -0.9
+}
+
+// A cut that takes the tip off a bend leaves two ends that head toward each other along it. The
+// line is broken only between their tails. The two ends of a tip that's left by itself head apart.
+fn LooseEnd.shares_nick_with(self, other: LooseEnd) -> Bool {
+  @heads_toward(other) and other.heads_toward(self) and not @is_opposite(other)
+}
+
+fn LooseEnd.heads_toward(self, other: LooseEnd) -> Bool {
+  (@fades_at - @at()).dot(other.at() - @at()) > 0.0
 }
 
 // Ends on both sides of a closed seam lie on its line, so this looks at the cake behind the other.
@@ -54,7 +73,12 @@ fn loose_ends(part: Piece, index: Int, icing: [Segment]) -> List<LooseEnd> {
   for edge in part.cut_edges() {
     for at in crossings(edge, icing) {
       baked_face = Line { ..edge.line(), through: at }
-      ends.push(LooseEnd { face: part.place.apply_to_line(baked_face), baked_face, piece: index })
+      ends.push(LooseEnd {
+        face: part.place.apply_to_line(baked_face),
+        baked_face,
+        piece: index,
+        fades_at: part.place.apply(fading_point(icing, at, edge.line())),
+      })
     }
   }
 
@@ -66,6 +90,21 @@ fn crossings(edge: Segment, icing: [Segment]) -> List<Point> {
   face = edge.line()
   all = icing.filter_map(it => it.crossing(face)).filter(at => edge.distance_to(at) <= hair)
   all.filter(at => all.count(other => distance(at, other) <= hair) == 1)
+}
+
+// Follows a loop of icing out from an end, until all of its width is past the face or it comes
+// back.
+fn fading_point(icing: [Segment], end: Point, face: Line) -> Point {
+  first = icing.find_where(it => it.crossing(face) == end) else panic("the end is on this loop")
+  way = if face.height_of(icing[first].to) > 0.0 { 1 } else { -1 }
+  limit = face.advanced(icing_width / 2.0).flipped()
+  for count in 0..icing.size {
+    stretch = icing[(first + way * count).floor_mod(icing.size)]
+    if stretch.crossing(limit) is some(at) { return at }
+    if count > 0 and stretch.crossing(face) is some(at) { return at }
+  }
+
+  panic("a loop that crosses a line comes back")
 }
 
 // Where a cut face passes through a cherry. `depth` is how thick the cherry is on its thinner side.

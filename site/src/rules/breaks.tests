@@ -1,6 +1,6 @@
 import ./cake { Cake }
 import ./helpers { strip_and_slide, upright_strip, worst_size }
-import ./piece { divide }
+import ./piece { Sides, divide }
 import ./plane { point, slide }
 
 // A box of icing, whose top rises 1 in 4 toward the right and whose bottom is level.
@@ -51,11 +51,39 @@ test "two ends that have slid past each other are still partners" {
   expect at_jog.map(it => it.tenths) == [50, 50]
 }
 
-// The strip takes the tip off a bend in the family cake's flower, and leaves both ends on one face.
-test "two ends on the same face aren't partners" {
-  flaws = in_icing(strip_and_slide(39.0, 4, -4.0, 0.0).pieces(), Topping(10))
-  at_bend = flaws.filter(it => distance(it.at, point(37.0, 0.5)) < 2.0)
-  expect at_bend.map(it => it.tenths) == [300, 300]
+// Its corners are square, and the one on the right is at x = 40.
+const diamond = Topping {
+  loops: [[point(0.0, -40.0), point(40.0, 0.0), point(0.0, 40.0), point(-40.0, 0.0)]],
+  cherries: [],
+}
+
+fn cut_at(x: F64) -> Sides {
+  divide(Cake().pieces(), Line { through: point(x, 0.0), normal: point(1.0, 0.0) })
+}
+
+fn diamond_sizes(pieces: [Piece]) -> List<Int> {
+  in_icing(pieces, diamond).map(it => it.tenths).sorted()
+}
+
+// The line is 3 mm wide, so none of it is left where its middle was over 1.5 mm beyond the cut.
+test "a bend that has lost its tip is broken only where none of the line is left" {
+  expect diamond_sizes(cut_at(39.0).back) == []
+  expect diamond_sizes(cut_at(38.0).back) == [10, 10]
+  expect diamond_sizes(cut_at(35.0).back) == [70, 70]
+  expect diamond_sizes(cut_at(20.0).back) == [300, 300]
+}
+
+test "the two ends of a tip that's left by itself aren't partners" {
+  expect diamond_sizes(cut_at(39.0).front) == [300, 300]
+}
+
+// The strip takes y = 0.5 to 3.5, which holds one end of the nick. The line goes on from (36.5,
+// 3.5).
+test "a nick that loses an end to a later strip measures the jog that's left" {
+  top = divide(cut_at(39.0).back, Line { through: point(0.0, 0.5), normal: point(0.0, 1.0) })
+  bottom = divide(top.front, Line { through: point(0.0, 3.5), normal: point(0.0, 1.0) }).front
+  pieces = top.back + bottom.map(it => it.moved(slide(point(0.0, -3.0))))
+  expect in_icing(pieces, diamond).filter(it => it.at.x > 0.0).map(it => it.tenths) == [10, 10]
 }
 
 // A closed seam at x = -10, and then a sliver 0.8 mm thick with a gap of 20 mm beyond it.
@@ -68,9 +96,8 @@ test "the two ends of a line that crosses a sliver aren't partners" {
 }
 
 test "a cut that only touches a bend in a line leaves no ends" {
-  diamond = [point(0.0, -40.0), point(40.0, 0.0), point(0.0, 40.0), point(-40.0, 0.0)]
-  sides = divide(Cake().pieces(), Line { through: point(40.0, 0.0), normal: point(1.0, 0.0) })
-  expect in_icing(sides.front + sides.back, Topping { loops: [diamond], cherries: [] }).is_empty()
+  sides = cut_at(40.0)
+  expect diamond_sizes(sides.front + sides.back) == []
 }
 
 fn cherry_size(cake: Cake, cherries: List<Point>) -> Int {

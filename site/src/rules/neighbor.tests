@@ -56,7 +56,8 @@ fn sight_at(cake: Cake, topping: Topping, at: Point) -> Sight {
   part = cake.pieces().first_where(it => polygon.contains(it.outline(), at)) else return :plate
   as_baked = part.place.inverse().apply(at)
   if topping.cherries.any(it => distance(it, as_baked) < cherry_radius) { return :cherry }
-  if topping.icing().any(it => it.distance_to(as_baked) < 1.5) { :icing } else { :sponge }
+  is_iced = topping.icing().any(line => line.any(it => it.distance_to(as_baked) < 1.5))
+  if is_iced { :icing } else { :sponge }
 }
 
 fn sights_around(cake: Cake, topping: Topping, at: Point) -> List<Sight> {

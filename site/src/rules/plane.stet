@@ -22,6 +22,8 @@ pub data Line { through: Point, normal: Point }
 // How far in front of the line a point is. It's negative behind the line.
 pub fn Line.height_of(self, at: Point) -> F64 { (at - @through).dot(@normal) }
 
+pub fn Line.nearest_to(self, at: Point) -> Point { at - @normal * @height_of(at) }
+
 pub fn Line.flipped(self) -> Line { Line { through: @through, normal: -@normal } }
 
 pub fn Line.advanced(self, by: F64) -> Line {
@@ -52,6 +54,16 @@ pub fn Segment.crossing(self, line: Line) -> Point? {
   (start, end) = (line.height_of(@from), line.height_of(@to))
   if (start > 0.0) == (end > 0.0) { return none }
   @from.mix(@to, start / (start - end))
+}
+
+// How near the two segments come to each other.
+pub fn Segment.gap_to(self, other: Segment) -> F64 {
+  var gap = min(@distance_to(other.from), @distance_to(other.to))
+  for at in [@from, @to, @crossing(other.line()) else @from] {
+    gap = min(gap, other.distance_to(at))
+  }
+
+  gap
 }
 
 // Evenly spaced points, at most `step` apart, that include both ends.

@@ -7,6 +7,7 @@ import ./topping { Topping }
 
 const longest = 30.0
 const cherry_radius = 9.0
+const icing_width = 3.0
 const hair = 1e-6
 
 // A face or the ribbon is tried at points this far apart.
@@ -17,7 +18,8 @@ data Side { piece: Int, edge: Segment, outward: Point, is_cut: Bool }
 
 fn Side.height_of(self, at: Point) -> F64 { (at - @edge.from).dot(@outward) }
 
-data End { at: Point, side: Side }
+// `beyond` is where the line went to, for as long as some of its width was on the piece.
+data End { at: Point, side: Side, beyond: Point }
 data Half { chord: Segment, side: Side, thinner_part: F64 }
 
 pub type Survey {
@@ -130,7 +132,21 @@ fn Survey.break_at(self, end: End) -> F64 {
         or (is_opposite and end.side.height_of(before_pushes) > 0.0))
   })
 
-  min(across.map(other => distance(end.at, other.at)).min() else longest, longest)
+  in_nick = @ends.filter(other => {
+    between = other.at - end.at
+    other.side.outward.dot(end.side.outward) >= -0.9
+      and (end.beyond - end.at).dot(between) > 0.0
+      and (other.beyond - other.at).dot(between) < 0.0
+  })
+
+  gaps = across.map(other => distance(end.at, other.at))
+    + in_nick.flat_map(other => end.tail().samples(0.001).map(at => other.tail().distance_to(at)))
+  min(gaps.min() else longest, longest)
+}
+
+fn End.tail(self) -> Segment {
+  along = @side.edge.direction()
+  Segment { from: @at, to: @at + along * (@beyond - @at).dot(along) }
 }
 
 fn Survey.mismatch(self, half: Half) -> F64 {
@@ -176,7 +192,23 @@ fn ends_on(sides: [Side], points: [Point]) -> List<End> {
   loose = tips.filter(at => tips.count(other => distance(at, other) < hair) == 1)
   loose.flat_map(at => sides
     .filter(it => it.edge.distance_to(at) < hair)
-    .map(side => End { at, side }))
+    .map(side => End { at, side, beyond: other_tip(at, overhanging(side, points)) }))
+}
+
+// The stretches of a loop that are in front of a side, but by less than half of the line's width.
+fn overhanging(side: Side, points: [Point]) -> List<Segment> {
+  limit = side.edge.from + side.outward * (icing_width / 2.0)
+  sides_of(points, 0).filter_map(stretch => {
+    in_front = try part_behind(Side { ..side, outward: -side.outward }, stretch.edge)
+    part_behind(Side { ..side, edge: Segment { from: limit, to: limit } }, in_front)
+  })
+}
+
+// Goes from one tip of a chain of stretches to the other.
+fn other_tip(at: Point, take stretches: List<Segment>) -> Point {
+  next = stretches.find_where(it => it.distance_to(at) < hair) else return at
+  Segment { from, to } = stretches.remove(next)
+  other_tip(if distance(at, from) < distance(at, to) { to } else { from }, stretches)
 }
 
 // Solves for where the side is a cherry's radius from its middle.

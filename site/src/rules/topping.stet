@@ -30,7 +30,8 @@ pub fn Topping.new(recipe: Int) -> Topping {
   }
 }
 
-pub fn Topping.icing(self) -> List<Segment> { @loops.flat_map(points => polygon.edges(points)) }
+// The stretches of each loop, in order.
+pub fn Topping.icing(self) -> List<List<Segment>> { @loops.map(points => polygon.edges(points)) }
 
 fn piped(radius_at: fn(F64) -> F64) -> List<Point> {
   var points = List<Point>()

@@ -7,7 +7,7 @@ test "cherries are clear of each other and of the icing, and all of it is on the
   recipe: u16,
 ) {
   topping = Topping(recipe)
-  icing = topping.icing()
+  icing = topping.icing().flat_map(it => it)
   expect icing.all(stretch => stretch.from.length() < 95.0)
   for i, cherry in topping.cherries {
     expect cherry.length() < 85.0
