@@ -82,6 +82,25 @@ test "a cut takes what's under the knife, and moves nothing" (stroke: Stroke) {
   }
 }
 
+// What a piece would weigh if grams could be split.
+fn exact_grams(part: Piece) -> F64 {
+  2000.0 * polygon.area(part.shape) / polygon.area(whole_cake().shape)
+}
+
+test "the rounding of one cut after another doesn't pile up in a piece" {
+  var cake = Cake()
+  for stroke in [
+    Stroke { shape: :wedge, x: 1, y: 1, degrees: 3, width: 4 },
+    Stroke { shape: :wedge, x: 0, y: 0, degrees: 5, width: 30 },
+    Stroke { shape: :wedge, x: 1, y: 3, degrees: 4, width: 3 },
+    Stroke { shape: :wedge, x: 0, y: 4, degrees: 1, width: 5 },
+  ] {
+    cake = cake.cut(stroke.knife()).rest.matured()
+  }
+
+  for part in cake.pieces() { expect F64(part.grams).is_near(exact_grams(part), 1.0) }
+}
+
 test "after any cuts, each piece weighs about what its size says" (strokes: List<Stroke>) {
   var cake = Cake(), eaten_area = 0.0
   for stroke in strokes[..min(strokes.size, 6)] {
