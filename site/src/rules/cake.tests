@@ -101,9 +101,9 @@ test "the rounding of one cut after another doesn't pile up in a piece" {
   for part in cake.pieces() { expect F64(part.grams).is_near(exact_grams(part), 1.0) }
 }
 
-test "after any cuts, each piece weighs about what its size says" (strokes: List<Stroke>) {
+test "after any cuts, each piece is within a gram of what its size says" (strokes: List<Stroke>) {
   var cake = Cake(), eaten_area = 0.0
-  for stroke in strokes[..min(strokes.size, 6)] {
+  for stroke in strokes[..min(strokes.size, 20)] {
     cut = cake.cut(stroke.knife())
     eaten_area += cut.portion.sum(it => polygon.area(it.shape))
     cake = cut.rest.matured()
@@ -111,7 +111,5 @@ test "after any cuts, each piece weighs about what its size says" (strokes: List
 
   left_area = cake.pieces().sum(it => polygon.area(it.shape))
   expect (left_area + eaten_area).is_near(polygon.area(whole_cake().shape), 0.001)
-  for part in cake.pieces() {
-    expect F64(part.grams).is_near(2000.0 * polygon.area(part.shape) / (pi * 10_000.0), 3.0)
-  }
+  for part in cake.pieces() { expect F64(part.grams).is_near(exact_grams(part), 1.0) }
 }
