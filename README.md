@@ -57,7 +57,7 @@ A saved game is checked as it's read. If its weights don't add up, its helping i
   - With nothing eaten, no flaw is larger than the pieces were moved.
   - Where a cut has shaved a bend in the icing, the break is no longer than the stretch where none of the painted line is left.
   - Some sizes were worked out by hand, and the canvas has the icing and the cherries where she looks for them.
-- That a cut takes what's under the knife, that a piece's weight matches its size, and that pieces never overlap or leave the table.
+- That a cut takes what's under the knife, that a piece's weight is within a gram of what its size says, and that pieces never overlap or leave the table.
 - That the game can be won: a test replays a 14-year game.
 - The page: its figures, some of the canvas's pixels, dragging, touch, keys, Undo, saving, and a second tab, including one that has missed a change.
 

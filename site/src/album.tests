@@ -14,14 +14,15 @@ test "each year that passes adds its picture and its helping" {
   tab.click("On to year 2")
   expect tab.texts(css(".year")) == ["Year 2"]
 
-  // The cake is 190 mm across by now, so a level strip of 4 mm is 48 g.
+  // The cake is 190 mm across by now, so a level strip of 4 mm is 24.2 g from each half. One of
+  // them rounds up, with its share of what earlier rounding left over.
   tab.type("Width", "4")
   drag(tab, (-80.0, 0.0), (80.0, 0.0))
-  tab.click("Eat 48 g")
+  tab.click("Eat 49 g")
   drag(tab, (0.0, -50.0), (0.0, -40.0))
   get_verdict(tab)
-  expect tab.texts(css(".album span, .album strong")) == ["Year 1", "127 g", "Year 2", "48 g"]
-  expect ledger(tab) == ["175 g", "0 g", "1,825 g", "2,000 g"]
+  expect tab.texts(css(".album span, .album strong")) == ["Year 1", "127 g", "Year 2", "49 g"]
+  expect ledger(tab) == ["176 g", "0 g", "1,824 g", "2,000 g"]
 
   tab.reload()
   wait(50ms)

@@ -11,6 +11,8 @@ pub const baked_radius = 100.0
 const crust_sides = 120
 const crust_distance = baked_radius * (pi / F64(crust_sides)).cos()
 
+const grams_per_area = F64(baked_grams) / polygon.area(whole_cake().shape)
+
 // A piece that's thinner than this on average, in millimeters, falls apart.
 const crumb_thickness = 0.4
 
@@ -70,7 +72,8 @@ pub fn divide(pieces: [Piece], line: Line) -> Sides {
   sides
 }
 
-// The front part's weight is rounded to a whole gram, and the back part gets the rest.
+// The front part's weight is rounded to a whole gram, and the back part gets the rest. Each takes
+// half of the error from earlier rounding, so neither is ever more than a gram off.
 fn Piece.split(self, line: Line) -> Sides {
   claim weight(result.front) + weight(result.back) == @grams
 
@@ -80,8 +83,8 @@ fn Piece.split(self, line: Line) -> Sides {
   if front.is_empty() { return Sides { back: [self] } }
   if back.is_empty() { return Sides { front: [self] } }
 
-  share = polygon.area(front) / polygon.area(@shape)
-  grams = (F64(@grams) * share).round().to_int_clamped(0, @grams)
+  heavier_by = (polygon.area(front) - polygon.area(back)) * grams_per_area
+  grams = ((F64(@grams) + heavier_by) / 2.0).round().to_int_clamped(0, @grams)
   Sides {
     front: [Piece { shape: front, place: @place, grams }],
     back: [Piece { shape: back, place: @place, grams: @grams - grams }],
