@@ -11,7 +11,7 @@ import ./knife { Knife }
 import ./neighbor { inspect }
 import ./notches
 import ./piece { Piece, divide, whole_cake }
-import ./plane { Line, Point, angle_between, distance, origin, point, polar, slide, turn_about }
+import ./plane { Line, Point, Segment, angle_between, origin, point, polar, slide, turn_about }
 import ./polygon
 import ./surveyor { Survey }
 import ./topping { Topping, icing_width }
@@ -161,7 +161,7 @@ test "a break in the icing is no longer than the stretch where none of it shows"
     pieces = sides.front + sides.back
   }
 
-  var bare = 0.0, ends = List<Point>()
+  var bare = 0.0, ends = List<Segment>()
   for step in [-1, 1] {
     var i = bend
     while blade.height_of(dabs[i].at) > 0.0 {
@@ -173,11 +173,11 @@ test "a break in the icing is no longer than the stretch where none of it shows"
       i = (i + step).floor_mod(dabs.size)
     }
 
-    ends.push(dabs[i].at)
+    ends.push(Segment { from: dabs[(i - step).floor_mod(dabs.size)].at, to: dabs[i].at })
   }
 
   flaws = breaks.in_icing(pieces, topping)
-  at_ends = flaws.filter(flaw => ends.any(end => distance(end, flaw.at) <= dab_spacing))
+  at_ends = flaws.filter(flaw => ends.any(end => end.distance_to(flaw.at) < 1e-6))
   expect F64(worst_size(at_ends)) / 10.0 <= bare + 3.0 * dab_spacing
 }
 
