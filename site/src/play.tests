@@ -102,6 +102,23 @@ test "Undo can't take back a verdict that this tab hasn't heard of" {
   expect tab.is_visible("Caught in year 1")
 }
 
+test "New cake doesn't erase a game that this tab hasn't heard of" {
+  tab = open_tab("/")
+  tab.store(:local, "game", json.encode(champion.mended_in(9)), is_heard: false)
+  tab.click("New cake")
+  tab.reload()
+  expect tab.texts(css(".year")) == ["Year 9"]
+}
+
+test "a neat cake on screen doesn't hand back an open one that this tab hasn't heard of" {
+  tab = open_tab("/")
+  tab.click("Eat 127 g")
+  drag(tab, (50.0, 0.0), (35.0, 0.0))
+  behind_its_back(tab, (edit it) => it.eat(upright_strip(-50.0, 5)))
+  tab.click("Hand it back")
+  expect ledger(tab)[1] == "182 g" and tab.is_enabled("Hand it back anyway")
+}
+
 test "a new cake can't lower a best score that this tab hasn't heard of" {
   tab = open_tab("/")
   tab.store(:local, "best", "900", is_heard: false)
