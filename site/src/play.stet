@@ -19,7 +19,10 @@ live saved = storage.slot("game", Game(family_recipe), on.outside_change: @pushe
 pub live game = @saved.value
 
 // This is the only way to change the game, as app.stet claims.
-fn make(move: Move) -> ignorable Bool { @saved.change(it => moves.make(move, edit it)) }
+fn make(move: Move) -> ignorable Bool {
+  seen = @game
+  @saved.change(it => moves.make(move, seen, edit it))
+}
 
 // Returns false if the portion is refused.
 pub fn eat(knife: Knife) -> Bool {

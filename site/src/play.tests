@@ -1,6 +1,8 @@
 import json
 import test_tabs { BrowserTab, css, open_tab, wait }
-import ./player { drag, finger_down, finger_move, gauges, get_verdict, ledger, pass_first_year }
+import ./player {
+  drag, eat_first_strip, finger_down, finger_move, gauges, get_verdict, ledger, pass_first_year,
+}
 import ./rules/champion
 import ./rules/game { Refusal }
 import ./rules/helpers { upright_strip }
@@ -117,6 +119,44 @@ test "a neat cake on screen doesn't hand back an open one that this tab hasn't h
   behind_its_back(tab, (edit it) => it.eat(upright_strip(-50.0, 5)))
   tab.click("Hand it back")
   expect ledger(tab)[1] == "182 g" and tab.is_enabled("Hand it back anyway")
+}
+
+type Control = eat | arrow | turn | undo | hand_back | next_year | same_cake | another | give_up
+
+// Plays up to where the control can be used.
+fn prepare(tab: BrowserTab, control: Control) {
+  if control == :eat { return }
+  if control == :next_year { return pass_first_year(tab) }
+  eat_first_strip(tab)
+  tab.press("left")
+  if control is :same_cake | :another { get_verdict(tab) }
+  if control == :give_up { tab.click("New cake") }
+}
+
+fn use(tab: BrowserTab, control: Control) {
+  match control {
+    :eat => tab.click("Eat 127 g")
+    :arrow => tab.press("right")
+    :turn => tab.click("Turn left")
+    :undo => tab.click("Undo")
+    :hand_back => tab.click("Hand it back anyway")
+    :next_year => tab.click("On to year 2")
+    :same_cake => tab.click("Same cake again")
+    :another => tab.click("Bake another")
+    :give_up => tab.click("Give it up")
+  }
+}
+
+test "in a tab that's behind, a control only brings it up to date" {
+  control = each(Control.all)
+  tab = open_tab("/")
+  prepare(tab, control)
+  var newest = champion.mended_in(2)
+  if control == :next_year { newest.hand_back() }
+  tab.store(:local, "game", json.encode(newest), is_heard: false)
+  use(tab, control)
+  expect json.decode<Game>(tab.stored(:local, "game") else "") == newest
+  expect tab.texts(css(".year")) == ["Year 2"] and ledger(tab)[2] == "1,739 g"
 }
 
 test "a new cake can't lower a best score that this tab hasn't heard of" {

@@ -24,10 +24,16 @@ pub spec fn may_lead(move: Move, before: Game, after: Game) -> Bool {
   }
 }
 
-// Returns false if a bite, a push or an undo was refused.
-pub fn make(move: Move, edit game: Game) -> Bool {
-  claim may_lead(move, old game, game)
+// `seen` is the game that the player was looking at. Returns false if the move was refused.
+pub fn make(move: Move, seen: Game, edit game: Game) -> Bool {
+  claim not result or may_lead(move, old game, game)
   claim result or identical(game, old game)
+
+  // Nothing is ever done to a game that the player hasn't seen.
+  claim if result { old game == seen }
+
+  // Otherwise, only a bite, a push or an undo can be refused.
+  claim if old game == seen and move is :hand_back | :start_next_year | :start_over(_) { result }
 
   match move {
     :eat(knife) => game.eat(knife) catch Refusal(_) { return false }
