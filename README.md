@@ -43,7 +43,7 @@ The claims are in site/src/rules, and are about calls that return.
 - **A portion is eaten exactly when it's allowed:** before the cake is handed back, and from 40 g to what's left of the year's 200. The cake is never all gone. Which pieces the knife takes is only tested.
 - Passing adds the year's helping to the score, and being caught adds nothing. Until a new game, nothing eaten comes back, the score never falls, and being caught is final. Any method that's added to Game has to keep that too.
 
-**The page changes the saved game only by those rules.** By a claim in site/src/app.stet, the compiler refuses any write to storage except through four functions of one line each. `play.make` applies a move to the newest saved game, and the other three save the best score, Hints and Sound. What those four lines do, and which move a control asks for, is only tested.
+**The page changes the saved game only by those rules.** By a claim in site/src/app.stet, the compiler refuses any write to storage except through four short functions. `play.make` applies a move to the newest saved game, and the other three save the best score, Hints and Sound. A move is refused unless that's the game that the tab says it was showing, so a tab that has missed another's change only catches up. What those four functions do, and which move a control asks for, is only tested.
 
 ## What's checked as it runs
 

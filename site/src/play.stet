@@ -18,7 +18,8 @@ pub live can_undo = @pushes.can_undo()
 live saved = storage.slot("game", Game(family_recipe), on.outside_change: @pushes.clear())
 pub live game = @saved.value
 
-// This is the only way to change the game, as app.stet claims.
+// This is the only way to change the game, as app.stet claims. A tab that has missed another's
+// change only catches up.
 fn make(move: Move) -> ignorable Bool {
   seen = @game
   @saved.change(it => moves.make(move, seen, edit it))
@@ -41,16 +42,14 @@ pub fn undo_push() {
   if @pushes.undo(edit earlier) { make(:undo(earlier)) }
 }
 
-pub fn hand_back() {
-  make(:hand_back)
+pub fn hand_back() -> Bool {
   @pushes.clear()
+  make(:hand_back)
 }
 
 pub fn start_next_year() { make(:start_next_year) }
 
 pub fn start_over(recipe: Recipe) {
-  // Another tab may have scored more since this one last heard.
-  @saved.read_again()
   best.offer(@game.score())
   make(:start_over(recipe))
   @pushes.clear()

@@ -116,9 +116,9 @@ test "a neat cake on screen doesn't hand back an open one that this tab hasn't h
   tab = open_tab("/")
   tab.click("Eat 127 g")
   drag(tab, (50.0, 0.0), (35.0, 0.0))
-  behind_its_back(tab, (edit it) => it.eat(upright_strip(-50.0, 5)))
+  behind_its_back(tab, (edit it) => it.eat(upright_strip(-50.0, 6)))
   tab.click("Hand it back")
-  expect ledger(tab)[1] == "182 g" and tab.is_enabled("Hand it back anyway")
+  expect ledger(tab)[1] == "194 g" and tab.is_enabled("Hand it back anyway")
 }
 
 type Control = eat | arrow | turn | undo | hand_back | next_year | same_cake | another | give_up
@@ -171,6 +171,8 @@ test "a new cake keeps the score of a year that this tab hasn't heard of" {
   tab = open_tab("/")
   tab.store(:local, "game", json.encode(champion.mended_in(2)), is_heard: false)
   tab.click("New cake")
+  tab.click("New cake")
+  tab.click("Give it up")
   expect tab.texts(css(".best")) == ["Your best is 151 g"]
 }
 
@@ -188,4 +190,15 @@ test "the game goes on when it can't be saved" {
   tab.set_storage_full(true)
   pass_first_year(tab)
   expect ledger(tab)[0] == "127 g"
+}
+
+test "and when storage fills up in the middle of a year" {
+  tab = open_tab("/")
+  eat_first_strip(tab)
+  tab.set_storage_full(true)
+  drag(tab, (50.0, 0.0), (35.0, 0.0))
+  get_verdict(tab)
+  tab.click("New cake")
+  tab.click("Give it up")
+  expect tab.texts(css(".best")) == ["Your best is 127 g"] and ledger(tab)[2] == "2,000 g"
 }

@@ -38,8 +38,9 @@ pub action hand_back() {
   skip if running
 
   if not play.game.is_mending() { return }
-  @before_verdict = play.game
-  play.hand_back()
+  shown = play.game
+  if not play.hand_back() { return }
+  @before_verdict = shown
   @lens = point(95.0, 70.0)
   for stop in stops() {
     await glide_to(stop)

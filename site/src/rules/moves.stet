@@ -35,6 +35,7 @@ pub fn make(move: Move, seen: Game, edit game: Game) -> Bool {
   // Otherwise, only a bite, a push or an undo can be refused.
   claim if old game == seen and move is :hand_back | :start_next_year | :start_over(_) { result }
 
+  if game != seen { return false }
   match move {
     :eat(knife) => game.eat(knife) catch Refusal(_) { return false }
     :push(index, wanted, grip) => return game.push(index, wanted, grip)
