@@ -1,6 +1,8 @@
 import json
 import test_tabs { css, open_tab, wait }
-import ./player { color_at, drag, gauges, get_verdict, ledger, pass_first_year, sight_at }
+import ./player {
+  color_at, drag, eat_first_strip, gauges, get_verdict, ledger, pass_first_year, point_at, sight_at,
+}
 import ./rules/champion
 import ./rules/helpers { upright_strip }
 import ./rules/topping { Topping }
@@ -51,6 +53,18 @@ test "nothing moves, and nothing is given away, while she looks" {
   expect tab.is_visible("Hold your breath…") and ledger(tab)[0] == "0 g"
   wait(6s)
   expect tab.is_visible("She took it back as whole") and gauges(tab)[0] == "0.0 mm"
+}
+
+test "a cake that's held closed passes, if it's handed back before the drag ends" {
+  tab = open_tab("/")
+  eat_first_strip(tab)
+  point_at(tab, 50.0, 0.0)
+  tab.pointer_down()
+  point_at(tab, 35.0, 0.0)
+  expect tab.has_text(css(".hint"), "That will pass.")
+  tab.press_in("Hand it back", "enter")
+  wait(2s)
+  expect tab.is_visible("She took it back as whole")
 }
 
 // The slice leaves a flat at x = 85, whose middle is the barest place.
