@@ -67,6 +67,26 @@ test "a cake that's held closed passes, if it's handed back before the drag ends
   expect tab.is_visible("She took it back as whole")
 }
 
+// The drags are of a chunk, and of its knob, which is 17 mm beyond it.
+test "whatever is being held, her verdict is the one that the hints gave" {
+  is_closed = each(false, true)
+  (from, to) = each((50.0, (35.0, 0.0)), (50.0, (70.0, 9.0)), (112.0, (112.0, 20.0)))
+  tab = open_tab("/")
+  eat_first_strip(tab)
+  if is_closed { drag(tab, (50.0, 0.0), (35.0, 0.0)) }
+  point_at(tab, from, 0.0)
+  tab.pointer_down()
+  point_at(tab, to.0, to.1)
+  (sizes, will_pass) = (gauges(tab), tab.is_visible("Hand it back"))
+
+  tab.press_in(css(".hand-back"), "enter")
+  tab.pointer_up()
+  wait(2s)
+  expect gauges(tab) == sizes
+  expect tab.texts(css(".outcome h2"))
+    == [if will_pass { "She took it back as whole" } else { "Caught in year 1" }]
+}
+
 // The slice leaves a flat at x = 85, whose middle is the barest place.
 test "she rings the flaw that she objects to, and says what it is" {
   tab = open_tab("/")
