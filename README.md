@@ -59,6 +59,7 @@ A saved game is checked as it's read. If its weights don't add up, its helping i
   - Some sizes were worked out by hand, and the canvas has the icing and the cherries where she looks for them.
 - That a cut takes what's under the knife, that a piece's weight is within a gram of what its size says, and that pieces never overlap or leave the table.
 - That the game can be won: a test replays a 14-year game.
+- That her verdict is the one that the hints gave, even if the cake is handed back in the middle of a drag.
 - The page: its figures, some of the canvas's pixels, dragging, touch, keys, Undo, saving, and a second tab, including one that has missed a change.
 
 How it looks was checked by eye. The sounds run in the tests, but nobody has listened to them.

@@ -1,7 +1,7 @@
 // Which chunk is chosen, and where it's being held.
 import ./play
-import ./rules/cake { Cake }
 import ./rules/fitting { settle, within_reach }
+import ./rules/game { Game }
 import ./rules/plane { Motion, Point, point, slide, turn_about }
 import ./rules/polygon
 
@@ -11,17 +11,18 @@ pub live chosen = @choice % play.game.cake.chunks.size
 // Where a drag wants the chosen chunk. The game itself changes only when it's let go.
 var held: Motion? = none
 
-// The cake as it's seen, which includes a drag that's under way.
-pub live cake = with_drag(@held)
+// The game as it's seen, which includes a drag that's under way.
+pub live shown = with_drag(@held)
+pub live cake = @shown.cake
 
 live resting_hull = play.game.cake.chunks[@chosen].hull()
 pub live pivot = polygon.center(@resting_hull)
 pub live turn_handle = within_reach((@held else Motion {}).apply(resting_handle()))
 
-fn with_drag(wanted: Motion?) -> Cake {
+fn with_drag(wanted: Motion?) -> Game {
   var game = copy play.game
   if wanted is some(motion) { game.push(@chosen, motion, :hand) }
-  game.cake
+  game
 }
 
 // The handle sticks out on the side that's away from the rest of the cake.

@@ -20,37 +20,37 @@ pub live game = @saved.value
 
 // This is the only way to change the game, as app.stet claims. A tab that has missed another's
 // change only catches up.
-fn make(move: Move) -> ignorable Bool {
-  seen = @game
+fn make(move: Move, seen: Game) -> ignorable Bool {
   @saved.change(it => moves.make(move, seen, edit it))
 }
 
 // Returns false if the portion is refused.
 pub fn eat(knife: Knife) -> Bool {
-  if not make(:eat(knife)) { return false }
+  if not make(:eat(knife), @game) { return false }
   @pushes.clear()
   true
 }
 
 pub fn push(index: Int, wanted: Motion, grip: Grip) {
   before = @game
-  if make(:push(index, wanted, grip)) { @pushes.record(before) }
+  if make(:push(index, wanted, grip), before) { @pushes.record(before) }
 }
 
 pub fn undo_push() {
   var earlier = copy @game
-  if @pushes.undo(edit earlier) { make(:undo(earlier)) }
+  if @pushes.undo(edit earlier) { make(:undo(earlier), @game) }
 }
 
-pub fn hand_back() -> Bool {
+// Returns false unless the cake is just as it was shown.
+pub fn hand_back(shown: Game) -> Bool {
   @pushes.clear()
-  make(:hand_back)
+  make(:hand_back, shown)
 }
 
-pub fn start_next_year() { make(:start_next_year) }
+pub fn start_next_year() { make(:start_next_year, @game) }
 
 pub fn start_over(recipe: Recipe) {
   best.offer(@game.score())
-  make(:start_over(recipe))
+  make(:start_over(recipe), @game)
   @pushes.clear()
 }

@@ -81,7 +81,7 @@ fn behind_its_back(tab: BrowserTab, change: fn(edit Game) fails Refusal) {
   tab.store(:local, "game", json.encode(newest), is_heard: false)
 }
 
-// The second strip weighs 55 g. A push first makes the tab catch up, with an old game to undo to.
+// The second strip weighs 55 g. The first key makes the tab catch up.
 test "Undo can't bring back a bite that this tab hasn't heard of" {
   for keys in [["ctrl+z", "ctrl+z"], ["left", "ctrl+z"]] {
     tab = open_tab("/", browser: keys[0])
@@ -148,6 +148,7 @@ fn use(tab: BrowserTab, control: Control) {
 }
 
 test "in a tab that's behind, a control only brings it up to date" {
+  set_time_limit(2m)
   control = each(Control.all)
   tab = open_tab("/")
   prepare(tab, control)

@@ -1,6 +1,7 @@
 // The neighbor's visit. Her verdict is settled at once, and kept back while she looks the cake
 // over.
 import ./aim
+import ./mend
 import ./play
 import ./readings
 import ./rules/flaw { Flaw, Kind }
@@ -38,8 +39,11 @@ pub action hand_back() {
   skip if running
 
   if not play.game.is_mending() { return }
-  shown = play.game
-  if not play.hand_back() { return }
+
+  // A key or a second finger can hand the cake back in the middle of a drag.
+  shown = mend.shown
+  mend.let_go()
+  if not play.hand_back(shown) { return }
   @before_verdict = shown
   @lens = point(95.0, 70.0)
   for stop in stops() {

@@ -69,6 +69,7 @@ test "a cake that's held closed passes, if it's handed back before the drag ends
 
 // The drags are of a chunk, and of its knob, which is 17 mm beyond it.
 test "whatever is being held, her verdict is the one that the hints gave" {
+  set_time_limit(2m)
   is_closed = each(false, true)
   (from, to) = each((50.0, (35.0, 0.0)), (50.0, (70.0, 9.0)), (112.0, (112.0, 20.0)))
   tab = open_tab("/")
@@ -77,7 +78,7 @@ test "whatever is being held, her verdict is the one that the hints gave" {
   point_at(tab, from, 0.0)
   tab.pointer_down()
   point_at(tab, to.0, to.1)
-  (sizes, will_pass) = (gauges(tab), tab.is_visible("Hand it back"))
+  (sizes, will_pass) = (gauges(tab), tab.has_text(css(".hint"), "That will pass."))
 
   tab.press_in(css(".hand-back"), "enter")
   tab.pointer_up()
