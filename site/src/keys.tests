@@ -65,3 +65,13 @@ test "E turns the knife clockwise" {
   press_times(tab, "e", 45)
   expect tab.is_enabled("Eat 123 g")
 }
+
+// The tip starts 110 mm above the middle. From there, 11.4 degrees of the 360 is 63 g.
+test "the arrows can take a wedge's tip to the middle of the cake" {
+  set_time_limit(2m)
+  tab = open_tab("/")
+  tab.press("w")
+  press_times(tab, "]", 10)
+  press_times(tab, "down", 110)
+  expect tab.texts(css(".tools .primary")) == ["Eat 63 g"]
+}
