@@ -2,7 +2,7 @@
 import ./picture/mouthful { Mouthful }
 import ./play
 import ./rules/cake { Cake }
-import ./rules/fitting { within_reach }
+import ./rules/fitting { carried, within_reach }
 import ./rules/knife { Knife, Shape, narrowest, widest }
 import ./rules/piece { weigh }
 import ./rules/plane { Point, Segment, distance, point, turn_about }
@@ -55,11 +55,9 @@ pub fn place(from: Point, to: Point) {
   if distance(start, end) >= shortest_stroke { @knife = Knife { ..@knife, from: start, to: end } }
 }
 
-// Moves the knife from where it was without turning it, as far as both of its handles can go.
 pub fn carry(start: Knife, shift: Point) {
-  by_from = within_reach(start.from + shift) - start.from
-  by_both = within_reach(start.to + by_from) - start.to
-  place(start.from + by_both, start.to + by_both)
+  moved = carried(start, shift)
+  place(moved.from, moved.to)
 }
 
 pub fn turn(degrees: F64) {

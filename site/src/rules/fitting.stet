@@ -1,6 +1,7 @@
 // Where a chunk ends up when it's pushed. It can't enter another chunk or leave the table, and a
 // flat face that comes close to another one settles against it.
 import ./cake { Cake }
+import ./knife { Knife }
 import ./plane { Motion, Point, Segment, angle_between, point, slide, turn_about }
 import ./polygon
 
@@ -10,6 +11,12 @@ pub const table_reach = 140.0
 // The nearest place where a handle would be wholly on the table.
 pub fn within_reach(at: Point) -> Point {
   at.map(it => it.clamp(8.0 - table_reach, table_reach - 8.0))
+}
+
+// Moves the knife without turning it, as far as both of its handles can go.
+pub fn carried(knife: Knife, shift: Point) -> Knife {
+  by_from = within_reach(knife.from + shift) - knife.from
+  knife.moved(slide(within_reach(knife.to + by_from) - knife.to))
 }
 
 // The crust's edges are shorter than this, so only a cut counts as a face.

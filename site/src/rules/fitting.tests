@@ -1,7 +1,6 @@
 import ./champion
 import ./helpers { Stroke, upright_strip }
-import ./knife { Knife }
-import ./plane { distance, origin }
+import ./plane { distance, origin, polar }
 
 // Chunk 0 is the right half, and chunk 1 is the left, 20 mm away.
 fn halves() -> Cake { Cake().cut(upright_strip(0.0, 20)).rest }
@@ -35,6 +34,23 @@ test "a wedge closes flush once it's turned to within a couple of degrees" {
   cake.move(0, settle(cake, 0, turn_about(tip, (10.0).to_radians()), :hand) else panic("no room"))
   pieces_area = cake.pieces().sum(it => polygon.area(it.shape))
   expect polygon.area(cake.matured().chunks[0].hull()).is_near(pieces_area, 30.0)
+}
+
+// The handles have to be 10 mm apart, which leaves the tip 122 mm each way.
+test "a knife at any angle can be carried, in steps, until its tip is anywhere on the table" (
+  x: i8,
+  y: i8,
+  degrees: i16,
+) {
+  along = polar(F64(degrees).to_radians())
+  target = point(F64(x), F64(y)) * (122.0 / 128.0)
+  var knife = Knife { shape: :wedge, from: along * -115.0, to: along * 115.0, width: 10 }
+  step = (target - knife.from) / 300.0
+  for _ in 0..300 { knife = carried(knife, step) }
+  expect distance(knife.from, target) < 1e-6
+  expect distance(knife.to, within_reach(knife.to)) < 1e-6
+  expect (knife.to - knife.from).dot(along) > 10.0 - 1e-6
+  expect (knife.to - knife.from).cross(along).abs() < 1e-6
 }
 
 data Shove { chunk: u8, x: i8, y: i8, degrees: i8, grip: Grip }
