@@ -9,8 +9,9 @@ import ./rules/plane { Point, Segment, distance, point, turn_about }
 import ./sounds
 import ./tween { tween }
 
-// The handles stay this far apart, so that they always give a direction.
-const shortest_stroke = 10.0
+// The handles stay this far apart, so that they always give a direction. The arrows can leave them
+// exactly 10 mm apart, and rounding mustn't then stop the knife from moving.
+const shortest_stroke = 9.5
 
 pub var knife = upright_on(play.game.cake)
 

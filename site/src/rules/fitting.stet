@@ -13,10 +13,16 @@ pub fn within_reach(at: Point) -> Point {
   at.map(it => it.clamp(8.0 - table_reach, table_reach - 8.0))
 }
 
-// Moves the knife without turning it, as far as both of its handles can go.
+// Moves the knife without turning it. At the table's edge, its far handle gives way along its line.
 pub fn carried(knife: Knife, shift: Point) -> Knife {
-  by_from = within_reach(knife.from + shift) - knife.from
-  knife.moved(slide(within_reach(knife.to + by_from) - knife.to))
+  (from, span) = (within_reach(knife.from + shift), knife.to - knife.from)
+  room = within_reach(from + span) - from
+  var share = 1.0
+  for (fits, wanted) in [(room.x, span.x), (room.y, span.y)] {
+    if wanted.abs() > 1e-6 { share = min(share, fits / wanted) }
+  }
+
+  Knife { ..knife, from, to: from + span * share }
 }
 
 // The crust's edges are shorter than this, so only a cut counts as a face.

@@ -36,7 +36,7 @@ test "a wedge closes flush once it's turned to within a couple of degrees" {
   expect polygon.area(cake.matured().chunks[0].hull()).is_near(pieces_area, 30.0)
 }
 
-// The handles have to be 10 mm apart, which leaves the tip 122 mm each way.
+// Keeping the handles 10 mm apart leaves the tip 122 mm each way.
 test "a knife at any angle can be carried, in steps, until its tip is anywhere on the table" (
   x: i8,
   y: i8,
