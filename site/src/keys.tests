@@ -75,3 +75,11 @@ test "the arrows can take a wedge's tip to the middle of the cake" {
   press_times(tab, "down", 110)
   expect tab.texts(css(".tools .primary")) == ["Eat 63 g"]
 }
+
+test "Undo takes back the last press that moved the chunk, and not those against the other half" {
+  tab = open_tab("/")
+  eat_first_strip(tab)
+  press_times(tab, "left", 15)
+  tab.click("Undo")
+  expect gauges(tab)[0] == "1.0 mm"
+}
