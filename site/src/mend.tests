@@ -1,5 +1,8 @@
+import json
+import random
 import test_tabs { BrowserTab, open_tab }
 import ./player { eat_first_strip, drag, finger_down, finger_move, ledger, point_at, sight_at }
+import ./rules/plane { Point, distance }
 
 with test_tabs
 
@@ -70,4 +73,38 @@ test "a second helping comes out of the same appetite, and can't be undone" {
   tab.click("Eat 58 g")
   expect ledger(tab) == ["0 g", "185 g", "1,815 g", "2,000 g"]
   expect tab.is_disabled("Undo") and tab.is_disabled("Strip")
+}
+
+fn saved_corners(tab: BrowserTab) -> List<Point> {
+  saved = json.decode<Game>(tab.stored(:local, "game") else panic("nothing was saved"))
+  saved.cake.pieces().flat_map(it => it.outline())
+}
+
+fn has_moved(before: [Point], after: [Point]) -> Bool {
+  any i, corner in before { distance(corner, after[i]) > 0.001 }
+}
+
+// The chunk starts against the other half, or against the table's edge.
+test "each Undo goes back to the place before, whichever pushes were blocked" {
+  set_time_limit(2m)
+  var rng = random.new(each(0..2))
+  tab = after_eating()
+  var places: List<List<Point>> = [saved_corners(tab)]
+  drag(tab, (50.0, 0.0), (each(20.0, 130.0), 0.0))
+  places.push(saved_corners(tab))
+  for _ in 0..12 {
+    match rng.below(4) {
+      0 => drag(tab, (60.0, 0.0), (58.0, 0.0))
+      else => tab.press(["left", "left", "right", "right", "up", "e"][rng.below(6)])
+    }
+
+    if has_moved(places[places.size - 1], saved_corners(tab)) { places.push(saved_corners(tab)) }
+  }
+
+  for place in reverse places[..places.size - 1] {
+    tab.click("Undo")
+    expect not has_moved(place, saved_corners(tab))
+  }
+
+  expect tab.is_disabled("Undo")
 }
