@@ -33,7 +33,10 @@ pub fn eat(knife: Knife) -> Bool {
 
 pub fn push(index: Int, wanted: Motion, grip: Grip) {
   before = @game
-  if make(:push(index, wanted, grip), before) { @pushes.record(before) }
+  if not make(:push(index, wanted, grip), before) { return }
+
+  // A push that was blocked leaves nothing to undo.
+  if not @game.cake.lies_as(before.cake) { @pushes.record(before) }
 }
 
 pub fn undo_push() {

@@ -2,7 +2,7 @@
 import json { Json }
 import ./knife { Knife }
 import ./piece { Grams, Piece, baked_grams, divide, weigh, weight, whole_cake }
-import ./plane { Motion, Point }
+import ./plane { Motion, Point, distance }
 import ./polygon
 
 // Pieces that are stuck together, and move as one. Only the knife parts them.
@@ -147,6 +147,14 @@ pub fn Cake.has_pieces_of(self, other: Cake) -> Bool {
 
   true
 }
+
+// Whether every corner lies where it does in the other cake, but for rounding.
+pub fn Cake.lies_as(self, other: Cake) -> Bool {
+  (corners, others) = (@corners(), other.corners())
+  corners.size == others.size and every i, at in corners { distance(at, others[i]) < 0.001 }
+}
+
+fn Cake.corners(self) -> List<Point> { @pieces().flat_map(it => it.outline()) }
 
 // A year in the tin sticks all of the pieces together, just as they lie.
 pub fn Cake.matured(self) -> Cake {
