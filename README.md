@@ -11,7 +11,7 @@ It's written in Stet, whose pages are experimental. It has only been tried in Ch
 ## How to play
 
 1. **Cut.** Drag a line across the cake, choose a strip or a wedge and its width, and eat it.
-2. **Mend.** Drag a piece to slide it, and its gold knob to turn it. Flat faces settle against each other. A push can be undone, but a bite can't.
+2. **Mend.** Drag a piece to slide it, and its gold knob to turn it. Flat faces settle against each other. Up to 200 pushes can be undone, until the next bite or a reload. A bite can't be.
 3. **Hand it back.** She looks for notches, broken icing lines and half cherries. With Hints on, you can see her measurements first.
 
 "How to play" on the page lists the keys. The game and your best score are saved in the browser.
@@ -26,9 +26,15 @@ The brief left these open.
   - A **notch** is how far the cake is from a ribbon pulled tight around it, or how far a cut face is from the cake in front of it. A bare face counts for no more than its own length.
   - A **break in the icing** is how far a line's cut end is from the nearest end across the cut. An end on the same face or the same piece isn't across it. An end that faces back may lie up to 1 mm behind the cut, or farther if the two were across a cut as baked and have slid past each other.
   - The line is 3 mm wide, so a cut that **takes the tip off a bend** may only nick it. Two ends that head toward each other, and aren't on opposite faces, count only for the stretch between them where all of that width was cut away.
-  - A **half cherry** is how far its cut side is from one that faces it on another piece, and counts for no more than its thinner part.
+  - A **half cherry** is how far its cut side is from one that faces it on another piece, and counts for no more than its thinner part, or than the length of that side.
 - The pieces that pass are stuck together by next year, and only the knife parts them.
 - The score leaves out the year in which she notices. If the cake passes at 200 g or less, you've won.
+
+**Open questions.** The brief doesn't say how a flaw is measured.
+
+- Icing that meets a seam at a slant is measured from end to end, along the seam. At 20°, closing a 3 mm strip leaves a break of 8.2 mm, though the line is under 3 mm out of true. Should it be measured sideways instead? That would make the game easier.
+- A stray tip of icing with no partner counts as 30+ mm, however small it is. Should it count for no more than its own size, as a cherry does?
+- Each piece is measured by itself, so an old seam within a few millimeters of a flaw can make it count for less. A notch of 7.6 mm became 5.2, a half cherry of 7.3 mm became 3.8, and a break of 23.7 mm became 3.5. It took a seam aimed at the flaw, and happened in under 1 in 100 tries. Should she see through such seams? That would make the game harder, and could catch a saved cake that passes today.
 
 ## What's proved
 
@@ -47,7 +53,7 @@ The claims are in site/src/rules, and are about calls that return.
 
 ## What's checked as it runs
 
-A saved game is checked as it's read. If its weights don't add up, its helping is too large, or it's caught for a flaw within the tolerance, a new game starts. Its shapes and places are taken on trust. If two tabs save within a few milliseconds, one's move can be lost.
+A saved game is checked as it's read. If its weights don't add up, its helping is too large, or it's caught for a flaw within the tolerance, a new game starts. Its shapes and places are taken on trust. If two tabs save within a few milliseconds, one's move can be lost, and a browser that's killed can lose its last minute of moves.
 
 ## What's only tested
 

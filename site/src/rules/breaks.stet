@@ -97,6 +97,8 @@ fn crossings(edge: Segment, icing: [Segment]) -> List<Point> {
 fn fading_point(icing: [Segment], end: Point, face: Line) -> Point {
   first = icing.find_where(it => it.crossing(face) == end) else panic("the end is on this loop")
   way = if face.height_of(icing[first].to) > 0.0 { 1 } else { -1 }
+
+  // This faces back, so that a line with exactly none of its width left counts as past it.
   limit = face.advanced(icing_width / 2.0).flipped()
   for count in 0..icing.size {
     stretch = icing[(first + way * count).floor_mod(icing.size)]
