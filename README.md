@@ -25,16 +25,13 @@ The brief left these open.
 - Flaws are measured to a tenth of a millimeter, up to 30 mm.
   - A **notch** is how far the cake is from a ribbon pulled tight around it, or how far a cut face is from the cake in front of it. A bare face counts for no more than its own length.
   - A **break in the icing** is how far a line's cut end is from the nearest end across the cut. An end on the same face or the same piece isn't across it. An end that faces back may lie up to 1 mm behind the cut, or farther if the two were across a cut as baked and have slid past each other.
+  - Icing that **meets a seam at a slant** is measured from end to end, along the seam. At 20°, closing a 3 mm strip leaves a break of 8.2 mm, though the line is under 3 mm out of true.
+  - A **stray tip of icing** counts like any other end, however small it is. With no partner, that's 30+ mm.
   - The line is 3 mm wide, so a cut that **takes the tip off a bend** may only nick it. Two ends that head toward each other, and aren't on opposite faces, count only for the stretch between them where all of that width was cut away.
   - A **half cherry** is how far its cut side is from one that faces it on another piece, and counts for no more than its thinner part, or than the length of that side.
+  - **Each piece is measured by itself,** so an old seam within a few millimeters of a flaw can make it count for less. With a seam aimed at the flaw, a notch of 7.6 mm became 5.2, a half cherry of 7.3 mm became 3.8, and a break of 23.7 mm became 3.5.
 - The pieces that pass are stuck together by next year, and only the knife parts them.
 - The score leaves out the year in which she notices. If the cake passes at 200 g or less, you've won.
-
-**Open questions.** The brief doesn't say how a flaw is measured.
-
-- Icing that meets a seam at a slant is measured from end to end, along the seam. At 20°, closing a 3 mm strip leaves a break of 8.2 mm, though the line is under 3 mm out of true. Should it be measured sideways instead? That would make the game easier.
-- A stray tip of icing with no partner counts as 30+ mm, however small it is. Should it count for no more than its own size, as a cherry does?
-- Each piece is measured by itself, so an old seam within a few millimeters of a flaw can make it count for less. A notch of 7.6 mm became 5.2, a half cherry of 7.3 mm became 3.8, and a break of 23.7 mm became 3.5. It took a seam aimed at the flaw, and happened in under 1 in 100 tries. Should she see through such seams? That would make the game harder, and could catch a saved cake that passes today.
 
 ## What's proved
 
