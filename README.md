@@ -14,6 +14,8 @@ It's written in Stet, whose pages are experimental. It has only been tried in Ch
 2. **Mend.** Drag a piece to slide it, and its gold knob to turn it. Flat faces settle against each other. Up to 200 pushes can be undone, until the next bite or a reload. A bite can't be.
 3. **Hand it back.** She looks for notches, broken icing lines and half cherries. With Hints on, you can see her measurements first.
 
+To see how a cut will close before you bite, **Rehearse** it (R). The portion is lifted out in pretense, and you mend as usual. Then **Do it for real** (F), or **Put it back** (B).
+
 "How to play" on the page lists the keys. The game and your best score are saved in the browser.
 
 ## The rules
@@ -32,6 +34,17 @@ The brief left these open.
   - **Each piece is measured by itself,** so an old seam within a few millimeters of a flaw can make it count for less. With a seam aimed at the flaw, a notch of 7.6 mm became 5.2, a half cherry of 7.3 mm became 3.8, and a break of 23.7 mm became 3.5.
 - The pieces that pass are stuck together by next year, and only the knife parts them.
 - The score leaves out the year in which she notices. If the cake passes at 200 g or less, you've won.
+
+### Rehearsals
+
+- There are three a year, and unused ones don't carry over. Starting one spends it, however it ends. You can start one whenever you could eat the portion, so the knife has to be in hand.
+- You can lift out more portions in the same rehearsal. Each is at least 40 g, and with what you've really eaten this year they come to 200 g at most. Undo takes back the rehearsal's pushes, but not a portion.
+- The hints measure the rehearsed cake against this year's tolerance. The ledger, the best score and the album stay real. The cake can't be handed back, and New cake asks first.
+- **Do it for real** eats all that was lifted out, whatever the hints say, and leaves the pieces as they're shown, even in the middle of a drag. There's then nothing to undo.
+- **Put it back** restores the cake, and the real pushes that Undo could take back. The knife is in hand again, where it was when the rehearsal began. As always, the Undo button is under Push, and its key works with either tool.
+- A rehearsal is saved with its knife, so a reload or another tab goes on with it, and gives none back. Undo is forgotten on a reload. A game that was saved before there were rehearsals has three left.
+
+On a phone of 390 by 800, the cake, the three measurements, the year and the score show together without scrolling.
 
 ## What's proved
 
