@@ -1,7 +1,9 @@
 // The two cuts that free a portion.
+import json { Json }
 import ./plane { Line, Motion, Point, Segment, point }
 
 pub type Shape = strip | wedge
+pub Shape is Json
 
 pub const narrowest = 3
 pub const widest = 30
@@ -14,6 +16,7 @@ const wedge_reach = 100.0
 // The portion runs along the line through `from` and `to`, and on past them across the whole cake.
 // A wedge has its tip at `from`.
 pub data Knife { shape: Shape, from: Point, to: Point, width: Width }
+pub Knife is Json
 
 // The portion is what's behind both of these lines.
 pub fn Knife.blades(self) -> (Line, Line) {

@@ -6,6 +6,10 @@ import ./plane { Motion }
 
 pub type Move =
   | eat(Knife)
+  | rehearse(Knife)
+  | lift_out(Knife)
+  | do_for_real
+  | put_back
   | push(index: Int, wanted: Motion, grip: Grip)
   | undo(earlier: Game)
   | hand_back
@@ -19,6 +23,8 @@ pub spec fn may_lead(move: Move, before: Game, after: Game) -> Bool {
       and after.cake.eaten == 0
       and after.album.is_empty()
       and after.stage is :carving
+      and after.rehearsal is none
+      and after.rehearsals_left == 3
   } else {
     is_fair_change(before, after)
   }
@@ -32,12 +38,17 @@ pub fn make(move: Move, seen: Game, edit game: Game) -> Bool {
   // Nothing is ever done to a game that the player hasn't seen.
   claim if result { old game == seen }
 
-  // Otherwise, only a bite, a push or an undo can be refused.
+  // Otherwise, these are never refused, and a rehearsal can always be ended either way.
   claim if old game == seen and move is :hand_back | :start_next_year | :start_over(_) { result }
+  claim if old game == seen and move is :do_for_real | :put_back { result == seen.is_rehearsing() }
 
   if game != seen { return false }
   match move {
     :eat(knife) => game.eat(knife) catch Refusal(_) { return false }
+    :rehearse(knife) => game.rehearse(knife) catch Refusal(_) { return false }
+    :lift_out(knife) => game.lift_out(knife) catch Refusal(_) { return false }
+    :do_for_real => return game.do_for_real()
+    :put_back => return game.put_back()
     :push(index, wanted, grip) => return game.push(index, wanted, grip)
     :undo(earlier) => return game.undo(earlier)
     :hand_back => game.hand_back()
