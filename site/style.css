@@ -5,11 +5,13 @@
 :root {
   --font-heading: "Iowan Old Style", "Palatino Linotype", Palatino, Georgia, "Liberation Serif", serif;
   --radius: 10px;
-  --tools-height: 13.5rem;
+  --tools-height: 14.75rem;
+  --neighbor-height: 7.5rem;
   --cloth: #17392e;
   --cream: #fbf4e4;
   --sage: #c9d6c4;
   --gold: #e6c06a;
+  --chalk: #cfe6fa;
   --ink: #35231a;
   --soft-ink: #6d5848;
 }
@@ -58,6 +60,13 @@ h1 em { color: var(--gold) }
   touch-action: none;
 }
 
+#board.rehearsed {
+  border-radius: 14px;
+  outline: 3px dashed var(--chalk);
+  outline-offset: -3px;
+  background: rgb(120 170 220 / 0.2);
+}
+
 .controls {
   grid-area: controls;
   align-self: center;
@@ -95,13 +104,14 @@ h1 em { color: var(--gold) }
     grid-template: "title" "neighbor" "board" "tools" "inspection" "ledger" "album" 1fr / minmax(0, 30rem);
     gap: 0.6rem;
     padding: 0.75rem 0.6rem;
-    --tools-height: 12.5rem;
+    --tools-height: 13.5rem;
+    --neighbor-height: 5.25rem;
   }
 
   h1 { font-size: 1.6rem }
   .game > header > p { display: none }
   .controls { display: contents }
-  .controls > figure { grid-area: neighbor }
+  .controls > figure, .rehearsal { grid-area: neighbor }
   .paper { padding: 0.75rem; gap: 0.5rem }
   .tools, .outcome { grid-area: tools }
   .inspection { grid-area: inspection; margin-bottom: 0.6rem }

@@ -13,7 +13,7 @@ import ./tween { tween }
 // exactly 10 mm apart, and rounding mustn't then stop the knife from moving.
 const shortest_stroke = 9.5
 
-pub var knife = upright_on(play.game.cake)
+pub var knife = upright_on(play.game.on_table())
 
 var wants_seconds = false
 
@@ -23,9 +23,12 @@ pub var mouthful: Mouthful? = none
 // A year begins with the knife. After a portion, it's put down until it's asked for again.
 pub live is_cutting = play.game.can_eat() and (@wants_seconds or not play.game.is_mending())
 
-pub live portion = play.game.cake.cut(@knife).portion
+pub live portion = play.game.on_table().cut(@knife).portion
 pub live grams = weigh(@portion)
 pub live refusal = play.game.refusal(@grams)
+
+pub live can_rehearse =
+  @is_cutting and @refusal is none and not play.game.is_rehearsing() and play.game.rehearsals_left > 0
 
 fn upright_on(cake: Cake) -> Knife {
   middle = cake.center()
@@ -43,6 +46,11 @@ pub fn choose(shape: Shape) {
 }
 
 pub fn put_down() { @wants_seconds = false }
+
+pub fn take_up(earlier: Knife) {
+  @knife = earlier
+  choose(earlier.shape)
+}
 
 pub fn reset() {
   @knife = upright_on(play.game.cake)
@@ -77,6 +85,14 @@ pub fn eat() {
   if not play.eat(@knife) { return }
   put_down()
   chew(bite)
+}
+
+pub fn rehearse() {
+  if @can_rehearse and play.rehearse(@knife) { put_down() }
+}
+
+pub fn lift_out() {
+  if play.lift_out(@knife) { put_down() }
 }
 
 action chew(bite: Mouthful) {

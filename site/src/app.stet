@@ -9,6 +9,7 @@ import ./outcome { NextStep, Outcome }
 import ./play
 import ./portrait { Neighbor }
 import ./readings
+import ./rehearsal { RehearsalCard }
 import ./sounds
 import ./tools { Tools }
 import ./visit
@@ -27,7 +28,7 @@ view Page() {
     <Ledger/>
     <Board/>
     <div class="controls">
-      <Neighbor/>
+      if play.game.is_rehearsing() { <RehearsalCard/> } else { <Neighbor/> }
       if visit.phase == :carving { <Tools/> } else { <Outcome/> }
       <section class="paper inspection" aria-label="Inspection">
         <Gauges/>

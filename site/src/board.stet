@@ -65,7 +65,8 @@ pub view Board() {
     width={pixels}
     height={pixels}
     role="img"
-    aria-label="The cake on its plate"
+    aria-label="The {if play.game.is_rehearsing() { "rehearsed " } else { "" }}cake on its plate"
+    class.rehearsed={play.game.is_rehearsing()}
     style.cursor={pointer.cursor}
     on.pointerdown={pointer.press(event)}
     on.pointermove={pointer.move(event)}

@@ -6,16 +6,16 @@ import ./rules/plane { Motion, Point, point, slide, turn_about }
 import ./rules/polygon
 
 var choice = 0
-pub live chosen = @choice % play.game.cake.chunks.size
+pub live chosen = @choice % play.game.on_table().chunks.size
 
 // Where a drag wants the chosen chunk. The game itself changes only when it's let go.
 var held: Motion? = none
 
 // The game as it's seen, which includes a drag that's under way.
 pub live shown = with_drag(@held)
-pub live cake = @shown.cake
+pub live cake = @shown.on_table()
 
-live resting_hull = play.game.cake.chunks[@chosen].hull()
+live resting_hull = play.game.on_table().chunks[@chosen].hull()
 pub live pivot = polygon.center(@resting_hull)
 pub live turn_handle = within_reach((@held else Motion {}).apply(resting_handle()))
 
@@ -27,7 +27,7 @@ fn with_drag(wanted: Motion?) -> Game {
 
 // The handle sticks out on the side that's away from the rest of the cake.
 fn resting_handle() -> Point {
-  outward = (@pivot - play.game.cake.center()).normalize() else point(1.0, 0.0)
+  outward = (@pivot - play.game.on_table().center()).normalize() else point(1.0, 0.0)
   extent = @resting_hull.map(corner => (corner - @pivot).dot(outward)).max() else 0.0
   @pivot + outward * (extent + 17.0)
 }
@@ -36,7 +36,7 @@ pub fn choose(index: Int) { @choice = index }
 
 // Where there's no room, the chunk waits at the last place that had some.
 pub fn hold(wanted: Motion) {
-  if settle(play.game.cake, @chosen, wanted, :hand) is not none { @held = wanted }
+  if settle(play.game.on_table(), @chosen, wanted, :hand) is not none { @held = wanted }
 }
 
 pub fn let_go() {

@@ -15,7 +15,7 @@ action ask_for_new_cake() {
   skip if running
 
   is_under_way = play.game.cake.eaten > 0 and visit.phase is :carving | :inspecting | :passed
-  if is_under_way {
+  if is_under_way or play.game.is_rehearsing() {
     detail = "This game ends, and you start again at year 1 with a different cake."
     if not await dialog.confirm("Give up on this cake?", detail: detail, accept: "Give it up") {
       return

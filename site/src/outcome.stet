@@ -65,12 +65,12 @@ pub view NextStep() {
 }
 
 view HandBack() {
-  live is_doomed = play.game.is_mending() and readings.gives_warning
+  live is_doomed = play.game.can_hand_back() and readings.gives_warning
 
   <button
     class="hand-back"
-    class.primary={play.game.is_mending() and not @is_doomed}
-    disabled={not play.game.is_mending()}
+    class.primary={play.game.can_hand_back() and not @is_doomed}
+    disabled={not play.game.can_hand_back()}
     on.click={visit.hand_back()}
   >
     if @is_doomed { "Hand it back anyway" } else { "Hand it back" }

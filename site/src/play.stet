@@ -12,11 +12,21 @@ import ./rules/plane { Motion }
 const family_recipe = 10
 
 var pushes = History<Game>.new(max_steps: 200)
-pub live can_undo = @pushes.can_undo()
+
+// A rehearsal has an Undo of its own, so that the real pushes are still there if it's put back.
+var rehearsed_pushes = History<Game>.new(max_steps: 200)
+
+pub live can_undo =
+  if @game.is_rehearsing() { @rehearsed_pushes.can_undo() } else { @pushes.can_undo() }
 
 // Once another tab has changed the game, this one's pushes aren't the latest.
-live saved = storage.slot("game", Game(family_recipe), on.outside_change: @pushes.clear())
+live saved = storage.slot("game", Game(family_recipe), on.outside_change: forget_pushes())
 pub live game = @saved.value
+
+fn forget_pushes() {
+  @pushes.clear()
+  @rehearsed_pushes.clear()
+}
 
 // This is the only way to change the game, as app.stet claims. A tab that has missed another's
 // change only catches up.
@@ -31,17 +41,41 @@ pub fn eat(knife: Knife) -> Bool {
   true
 }
 
+pub fn rehearse(knife: Knife) -> Bool {
+  if not make(:rehearse(knife), @game) { return false }
+  @rehearsed_pushes.clear()
+  true
+}
+
+pub fn lift_out(knife: Knife) -> Bool {
+  if not make(:lift_out(knife), @game) { return false }
+  @rehearsed_pushes.clear()
+  true
+}
+
+// Returns false unless the rehearsed cake is just as it was shown.
+pub fn do_for_real(shown: Game) -> Bool {
+  if not make(:do_for_real, shown) { return false }
+  forget_pushes()
+  true
+}
+
+pub fn put_back() -> Bool { make(:put_back, @game) }
+
 pub fn push(index: Int, wanted: Motion, grip: Grip) {
   before = @game
   if not make(:push(index, wanted, grip), before) { return }
 
   // A push that was blocked leaves nothing to undo.
-  if not @game.cake.lies_as(before.cake) { @pushes.record(before) }
+  if @game.on_table().lies_as(before.on_table()) { return }
+  edit history = if before.is_rehearsing() { @rehearsed_pushes } else { @pushes }
+  history.record(before)
 }
 
 pub fn undo_push() {
   var earlier = copy @game
-  if @pushes.undo(edit earlier) { make(:undo(earlier), @game) }
+  edit history = if earlier.is_rehearsing() { @rehearsed_pushes } else { @pushes }
+  if history.undo(edit earlier) { make(:undo(earlier), @game) }
 }
 
 // Returns false unless the cake is just as it was shown.
@@ -55,5 +89,5 @@ pub fn start_next_year() { make(:start_next_year, @game) }
 pub fn start_over(recipe: Recipe) {
   best.offer(@game.score())
   make(:start_over(recipe), @game)
-  @pushes.clear()
+  forget_pushes()
 }

@@ -63,3 +63,22 @@ pub fn pass_first_year(tab: BrowserTab) {
   drag(tab, (50.0, 0.0), (35.0, 0.0))
   get_verdict(tab)
 }
+
+// Lifts out the strip that the knife starts on, in pretense.
+pub fn rehearse_first_strip(tab: BrowserTab) {
+  tab.set_reduced_motion(true)
+  tab.click("Rehearse")
+}
+
+// Slides the right-hand side of the starting strip's gap left, until it touches.
+pub fn close_first_gap(tab: BrowserTab) { drag(tab, (50.0, 0.0), (35.0, 0.0)) }
+
+// Takes up the knife, and draws an upright strip with its middle at x.
+pub fn aim_strip(tab: BrowserTab, x: F64, width: Int) {
+  tab.click("Strip")
+  tab.type("Width", "{width}")
+  drag(tab, (x, -60.0), (x, 60.0))
+}
+
+// What's lifted out, if a rehearsal is under way, and then how many are left.
+pub fn rehearsals(tab: BrowserTab) -> List<Text> { tab.texts(css(".lifted, .rehearsals-left")) }

@@ -14,7 +14,7 @@ figcaption {
   display: grid;
   align-content: center;
   gap: 0.15rem;
-  min-height: 7.25rem;
+  min-height: var(--neighbor-height);
   margin: 0;
   padding: 0.6rem 0.9rem;
   border-radius: 14px;
@@ -52,6 +52,6 @@ q { font: italic 1.02rem / 1.22 var(--font-heading) }
 
 @media (max-width: 719px) {
   figure { grid-template-columns: 4.5rem 1fr }
-  figcaption { min-height: 5.25rem; padding-block: 0.3rem }
+  figcaption { padding-block: 0.3rem }
   q { font-size: 0.92rem }
 }

@@ -13,6 +13,9 @@
 /* The hint keeps its height, so that the button under it stays still as the words change. */
 .hint { min-height: 2lh; margin: 0; color: var(--soft-ink); font-size: 0.875rem; line-height: 1.35 }
 
+.portion { display: grid; grid-template-columns: 3fr 2fr; gap: 0.5rem }
+.rehearsals-left { margin: -0.3rem 0 -0.4rem; color: var(--soft-ink); font-size: 0.8rem; text-align: end }
+
 .turns { display: grid; grid-template-columns: 1fr 1fr; gap: 0.5rem }
 .undo { min-height: 2.75rem }
 

@@ -4,7 +4,7 @@ import ./aim
 import ./mend
 import ./play
 import ./readings
-import ./rules/game { appetite, smallest_portion }
+import ./rules/game { smallest_portion }
 import ./rules/knife { Shape, narrowest, widest }
 
 pub view Tools() {
@@ -21,6 +21,9 @@ pub view Tools() {
       </button>
     </div>
     if aim.is_cutting { <Cutting/> } else { <Pushing/> }
+    <p class="rehearsals-left">
+      "{play.game.rehearsals_left.with_noun("rehearsal", "rehearsals")} left this year"
+    </p>
   </section>
 }
 
@@ -55,13 +58,22 @@ view Cutting() {
     <span>{@width_text}</span>
   </div>
   <p class="hint">{cutting_hint()}</p>
-  <button class="primary" disabled={aim.refusal is not none} on.click={aim.eat()}>
-    "Eat {aim.grams} g"
-  </button>
+  <div class="portion">
+    if play.game.is_rehearsing() {
+      <button class="primary" disabled={aim.refusal is not none} on.click={aim.lift_out()}>
+        "Lift out {aim.grams} g"
+      </button>
+    } else {
+      <button class="primary" disabled={aim.refusal is not none} on.click={aim.eat()}>
+        "Eat {aim.grams} g"
+      </button>
+    }
+    <button disabled={not aim.can_rehearse} on.click={aim.rehearse()}>"Rehearse"</button>
+  </div>
 }
 
 fn cutting_hint() -> Text {
-  room = appetite - play.game.helping()
+  room = play.game.room()
   match aim.refusal {
     some(:too_small) if aim.grams == 0 => "The knife is missing the cake. Drag a line across it."
     some(:too_small) => "That's hardly worth a fork. Take at least {smallest_portion} g."
@@ -88,6 +100,7 @@ view Pushing() {
 
 fn pushing_hint() -> Text {
   if readings.are_shown and not readings.gives_warning {
+    if play.game.is_rehearsing() { return "That would pass, if you did it for real." }
     return "That will pass. The neater it is, the more years it will last."
   }
 

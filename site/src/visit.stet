@@ -38,7 +38,7 @@ pub live glass: Point? = match @phase {
 pub action hand_back() {
   skip if running
 
-  if not play.game.is_mending() { return }
+  if not play.game.can_hand_back() { return }
 
   // A key or a second finger can hand the cake back in the middle of a drag.
   shown = mend.shown

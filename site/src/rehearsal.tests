@@ -1,0 +1,167 @@
+import json
+import test_tabs { BrowserTab, css, open_tab }
+import ./player {
+  aim_strip, close_first_gap, drag, eat_first_strip, gauges, get_verdict, ledger, pass_first_year,
+  rehearsals, rehearse_first_strip, sight_at,
+}
+import ./rules/cake { Cake }
+import ./rules/game { Game }
+
+with test_tabs
+
+const untouched: List<Text> = ["0 g", "0 g", "2,000 g", "2,000 g"]
+const closed: List<Text> = ["0.0 mm", "3.5 mm", "0.0 mm"]
+
+fn saved(tab: BrowserTab) -> Game {
+  json.decode<Game>(tab.stored(:local, "game") else panic("nothing was saved"))
+}
+
+test "a rehearsal shows how a cut closes, and changes nothing real" {
+  tab = open_tab("/")
+  expect rehearsals(tab) == ["3 rehearsals left this year"]
+  rehearse_first_strip(tab)
+  expect rehearsals(tab) == ["127 g lifted out", "2 rehearsals left this year"]
+  expect tab.texts(css(".rehearsal h2")) == ["Rehearsal"] and ledger(tab) == untouched
+  expect gauges(tab) == ["10.0 mm", "10.6 mm", "4.0 mm"] and sight_at(tab, 0.0, 25.0) == :pale
+
+  close_first_gap(tab)
+  expect gauges(tab) == closed and sight_at(tab, 0.0, 25.0) == :cake
+  expect tab.is_visible("That would pass, if you did it for real.")
+  expect tab.is_disabled("Hand it back") and ledger(tab) == untouched
+}
+
+test "doing it for real gives the cake that was rehearsed, and next year has three again" {
+  tab = open_tab("/")
+  rehearse_first_strip(tab)
+  close_first_gap(tab)
+  tab.click("Do it for real")
+  expect ledger(tab) == ["0 g", "127 g", "1,873 g", "2,000 g"]
+  expect gauges(tab) == closed and tab.is_disabled("Undo")
+  expect rehearsals(tab) == ["2 rehearsals left this year"]
+
+  get_verdict(tab)
+  expect tab.is_visible("She took it back as whole") and ledger(tab)[0] == "127 g"
+  tab.click("On to year 2")
+  expect rehearsals(tab) == ["3 rehearsals left this year"]
+}
+
+test "putting it back restores the uncut cake, and the knife" {
+  tab = open_tab("/")
+  aim_strip(tab, 20.0, 10)
+  tab.click("Rehearse")
+  expect rehearsals(tab)[0] == "125 g lifted out"
+  drag(tab, (60.0, 0.0), (45.0, 0.0))
+  expect tab.texts(css(".risk-now .size")) == ["8.6 mm"] and gauges(tab)[1] == "8.6 mm"
+
+  aim_strip(tab, -50.0, 6)
+  tab.click("Wedge")
+  tab.click("Put it back")
+  expect saved(tab).cake == Cake() and ledger(tab) == untouched
+  expect tab.is_enabled("Eat 125 g") and tab.is_visible("10 mm")
+  expect rehearsals(tab) == ["2 rehearsals left this year"] and tab.is_disabled("Hand it back")
+}
+
+test "there's no fourth rehearsal, even after a reload, but Eat still works" {
+  tab = open_tab("/")
+  for left in ["2 rehearsals", "1 rehearsal", "0 rehearsals"] {
+    tab.click("Rehearse")
+    tab.click("Put it back")
+    expect rehearsals(tab) == ["{left} left this year"]
+  }
+
+  for _ in 0..2 {
+    expect tab.is_disabled("Rehearse")
+    tab.reload()
+  }
+
+  tab.click("Eat 127 g")
+  expect ledger(tab)[1] == "127 g"
+}
+
+test "after a real bite, putting it back leaves the real pushes for Undo" {
+  tab = open_tab("/")
+  eat_first_strip(tab)
+  close_first_gap(tab)
+  real = saved(tab).cake
+  aim_strip(tab, -50.0, 10)
+  expect tab.is_disabled("Eat 110 g") and tab.is_disabled("Rehearse")
+  expect rehearsals(tab) == ["3 rehearsals left this year"]
+
+  tab.type("Width", "6")
+  tab.click("Rehearse")
+  expect rehearsals(tab)[0] == "67 g lifted out" and tab.is_disabled("Undo")
+  expect tab.is_disabled("Hand it back")
+  drag(tab, (-75.0, 0.0), (-65.0, 0.0))
+  expect tab.is_enabled("Undo")
+  tab.click("Put it back")
+  expect ledger(tab)[1] == "127 g" and gauges(tab) == closed and saved(tab).cake == real
+  expect tab.is_enabled("Eat 67 g")
+
+  tab.click("Push")
+  tab.click("Undo")
+  expect gauges(tab)[0] == "10.0 mm" and tab.is_disabled("Undo")
+}
+
+test "more can be lifted out in the same rehearsal, up to the year's 200 g" {
+  tab = open_tab("/")
+  rehearse_first_strip(tab)
+  close_first_gap(tab)
+  aim_strip(tab, -50.0, 10)
+  expect tab.is_disabled("Lift out 110 g") and tab.count(css("button"), showing: "Eat") == 0
+  expect tab.is_visible("Even you couldn't. You have room for 73 g this year.")
+  tab.type("Width", "6")
+  expect tab.is_disabled("Rehearse")
+  tab.click("Lift out 67 g")
+  expect rehearsals(tab) == ["194 g lifted out", "2 rehearsals left this year"]
+  expect tab.is_disabled("Undo") and ledger(tab) == untouched
+
+  // The second gap is still open, which doesn't stop anyone.
+  tab.click("Do it for real")
+  expect ledger(tab) == ["0 g", "194 g", "1,806 g", "2,000 g"]
+  expect tab.count("Rehearse") == 0 and tab.is_disabled("Strip") and tab.is_disabled("Wedge")
+}
+
+test "Undo takes back a rehearsal's pushes, and none is left for the next or for the real bite" {
+  tab = open_tab("/")
+  eat_first_strip(tab)
+  close_first_gap(tab)
+  aim_strip(tab, -50.0, 6)
+  tab.click("Rehearse")
+  opened = saved(tab)
+  tab.click("Turn left")
+  expect saved(tab) != opened
+  tab.click("Undo")
+  expect saved(tab) == opened and tab.is_disabled("Undo")
+
+  tab.click("Turn left")
+  tab.click("Put it back")
+  tab.click("Rehearse")
+  expect tab.is_disabled("Undo")
+  tab.click("Do it for real")
+  expect tab.is_disabled("Undo")
+}
+
+// The rim slants by 30 degrees there, so a 5 mm gap is 5.8 mm along it. That would pass in year 1.
+test "a later year's rehearsal has that year's tolerance, and leaves the score and the album" {
+  tab = open_tab("/")
+  pass_first_year(tab)
+  tab.click("On to year 2")
+  aim_strip(tab, -50.0, 5)
+  tab.click("Rehearse")
+  expect gauges(tab)[0] == "5.8 mm" and tab.has_text(css(".gauge:first-child"), "She'll see it")
+  expect ledger(tab) == ["127 g", "0 g", "1,873 g", "2,000 g"] and tab.count(css(".album li")) == 1
+
+  tab.click("Hints")
+  expect gauges(tab) == ["?", "?", "?"] and tab.count(css(".risk-now")) == 0
+}
+
+test "New cake asks first in a rehearsal, though nothing has been eaten" {
+  tab = open_tab("/")
+  rehearse_first_strip(tab)
+  tab.click("New cake")
+  tab.click("Cancel")
+  expect rehearsals(tab)[0] == "127 g lifted out"
+  tab.click("New cake")
+  tab.click("Give it up")
+  expect rehearsals(tab) == ["3 rehearsals left this year"] and tab.count(css(".best")) == 0
+}
