@@ -4,6 +4,7 @@ import ./aim
 import ./mend
 import ./play
 import ./pointer
+import ./rehearsal
 import ./rules/plane { Point, point }
 
 pub table Order | keys: Keys | label: Str {
@@ -20,19 +21,23 @@ pub table Order | keys: Keys | label: Str {
   turn_left     | "q"        | "Turn left"
   turn_right    | "e"        | "Turn right"
   undo          | "mod+z"    | "Undo a push"
+  rehearse      | "r"        | "Rehearse"
+  do_for_real   | "f"        | "Do it for real"
+  put_back      | "b"        | "Put it back"
 }
 
 pub live commands = Order.all.map(id => Command { id, label: id.label, keys: id.keys })
+
+// The other keys wait until a drag is over.
+live commands_in_drag = @commands.filter(it => it.id is :do_for_real | :put_back)
 
 var listener = shortcuts.Listener()
 
 pub fn press(event: KeyEvent) {
   if play.game.stage != :carving { return }
-  if pointer.is_dragging {
-    if event.key == "Escape" { pointer.cancel() }
-  } else if @listener.press(event, @commands) is some(order) {
-    run(order)
-  }
+  if event.key == "Escape" { pointer.cancel() }
+  offered = if pointer.is_dragging { @commands_in_drag } else { @commands }
+  if @listener.press(event, offered) is some(order) { run(order) }
 }
 
 fn run(order: Order) {
@@ -50,6 +55,9 @@ fn run(order: Order) {
     :turn_left => turn(-1.0)
     :turn_right => turn(1.0)
     :undo => play.undo_push()
+    :rehearse => aim.rehearse()
+    :do_for_real => rehearsal.do_for_real()
+    :put_back => rehearsal.put_back()
   }
 }
 

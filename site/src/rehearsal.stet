@@ -4,16 +4,24 @@ import ./aim
 import ./ledger { in_grams }
 import ./mend
 import ./play
+import ./pointer
 import ./sounds
 
+// A key or a second finger can end a rehearsal in the middle of a drag.
 pub fn do_for_real() {
-  if not play.do_for_real(mend.shown) { return }
+  if not play.game.is_rehearsing() { return }
+  shown = mend.shown
+  mend.let_go()
+  if not play.do_for_real(shown) { return }
   aim.put_down()
   sounds.make(:munch)
 }
 
 pub fn put_back() {
   knife = copy (play.game.rehearsal else return).knife
+
+  // Dropping a drag moves the knife too, so that has to come first.
+  pointer.cancel()
   if play.put_back() { aim.take_up(knife) }
 }
 

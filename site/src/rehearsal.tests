@@ -1,8 +1,8 @@
 import json
-import test_tabs { BrowserTab, css, open_tab }
+import test_tabs { BrowserTab, css, open_tab, wait }
 import ./player {
   aim_strip, close_first_gap, drag, eat_first_strip, gauges, get_verdict, ledger, pass_first_year,
-  rehearsals, rehearse_first_strip, sight_at,
+  point_at, rehearsals, rehearse_first_strip, sight_at,
 }
 import ./rules/cake { Cake }
 import ./rules/game { Game }
@@ -70,7 +70,8 @@ test "there's no fourth rehearsal, even after a reload, but Eat still works" {
   }
 
   for _ in 0..2 {
-    expect tab.is_disabled("Rehearse")
+    tab.press("r")
+    expect tab.is_disabled("Rehearse") and rehearsals(tab) == ["0 rehearsals left this year"]
     tab.reload()
   }
 
@@ -117,6 +118,8 @@ test "more can be lifted out in the same rehearsal, up to the year's 200 g" {
 
   // The second gap is still open, which doesn't stop anyone.
   tab.click("Do it for real")
+  tab.press("r")
+  expect rehearsals(tab) == ["2 rehearsals left this year"]
   expect ledger(tab) == ["0 g", "194 g", "1,806 g", "2,000 g"]
   expect tab.count("Rehearse") == 0 and tab.is_disabled("Strip") and tab.is_disabled("Wedge")
 }
@@ -164,4 +167,116 @@ test "New cake asks first in a rehearsal, though nothing has been eaten" {
   tab.click("New cake")
   tab.click("Give it up")
   expect rehearsals(tab) == ["3 rehearsals left this year"] and tab.count(css(".best")) == 0
+}
+
+test "R rehearses, B puts it back and F does it for real, and a second press does nothing" {
+  tab = open_tab("/")
+  for key in ["f", "b", "ctrl+r"] { tab.press(key) }
+  expect rehearsals(tab) == ["3 rehearsals left this year"] and ledger(tab) == untouched
+  for key in ["r", "r"] { tab.press(key) }
+  expect rehearsals(tab) == ["127 g lifted out", "2 rehearsals left this year"]
+  for key in ["left", "left", "left", "ctrl+z"] { tab.press(key) }
+  expect gauges(tab)[0] == "8.0 mm"
+
+  for key in ["b", "b"] { tab.press(key) }
+  expect rehearsals(tab) == ["2 rehearsals left this year"] and saved(tab).cake == Cake()
+  for key in ["r", "f", "f"] { tab.press(key) }
+  expect rehearsals(tab) == ["1 rehearsal left this year"] and ledger(tab)[1] == "127 g"
+}
+
+test "R does nothing while the knife is put down, though its portion would fit" {
+  tab = open_tab("/")
+  eat_first_strip(tab)
+  aim_strip(tab, -50.0, 6)
+  for key in ["p", "r"] { tab.press(key) }
+  expect rehearsals(tab) == ["3 rehearsals left this year"]
+  for key in ["s", "r"] { tab.press(key) }
+  expect rehearsals(tab) == ["67 g lifted out", "2 rehearsals left this year"]
+}
+
+fn hold(tab: BrowserTab, from: (F64, F64), to: (F64, F64)) {
+  point_at(tab, from.0, from.1)
+  tab.pointer_down()
+  point_at(tab, to.0, to.1)
+}
+
+test "a gap that's held closed stays closed, if it's done for real before the drag ends" {
+  tab = open_tab("/")
+  rehearse_first_strip(tab)
+  hold(tab, (50.0, 0.0), (35.0, 0.0))
+  tab.press("f")
+  point_at(tab, 70.0, 20.0)
+  tab.pointer_up()
+  expect gauges(tab) == closed and ledger(tab)[1] == "127 g" and tab.is_disabled("Undo")
+  tab.reload()
+  expect gauges(tab) == closed and rehearsals(tab) == ["2 rehearsals left this year"]
+}
+
+// The drags are of a chunk, and of its knob, which is 17 mm beyond it.
+test "whatever is being held, her verdict on the real cake is the one that the rehearsal gave" {
+  set_time_limit(2m)
+  (from, to) = each((50.0, (52.0, 1.0)), (50.0, (70.0, 9.0)), (107.0, (107.0, 20.0)))
+  tab = open_tab("/")
+  rehearse_first_strip(tab)
+  close_first_gap(tab)
+  hold(tab, (from, 0.0), to)
+  (sizes, would_pass) = (gauges(tab), tab.has_text(css(".hint"), "That would pass"))
+  expect sizes != closed and would_pass == (to.0 == 52.0)
+
+  tab.press_in("Do it for real", "enter")
+  tab.pointer_up()
+  get_verdict(tab)
+  expect gauges(tab) == sizes
+  expect tab.texts(css(".outcome h2"))
+    == [if would_pass { "She took it back as whole" } else { "Caught in year 1" }]
+}
+
+test "putting it back drops a drag, which doesn't carry over to the real cake" {
+  tab = open_tab("/")
+  eat_first_strip(tab)
+  close_first_gap(tab)
+  real = saved(tab).cake
+  aim_strip(tab, -50.0, 6)
+  tab.click("Rehearse")
+  hold(tab, (-75.0, 0.0), (-65.0, 0.0))
+  tab.press("b")
+  point_at(tab, -90.0, 9.0)
+  tab.pointer_up()
+  expect saved(tab).cake == real and gauges(tab) == closed and tab.is_enabled("Eat 67 g")
+}
+
+test "the knife goes back to where the rehearsal began, even while it's being dragged" {
+  tab = open_tab("/")
+  rehearse_first_strip(tab)
+  aim_strip(tab, -50.0, 6)
+  hold(tab, (20.0, 30.0), (80.0, 30.0))
+  tab.press("b")
+  wait(100ms)
+  tab.pointer_up()
+  expect tab.is_enabled("Eat 127 g")
+}
+
+test "F and B leave a real drag alone" {
+  tab = open_tab("/")
+  eat_first_strip(tab)
+  hold(tab, (50.0, 0.0), (35.0, 0.0))
+  for key in ["f", "b"] { tab.press(key) }
+  expect gauges(tab) == closed
+  tab.press("escape")
+  tab.pointer_up()
+  expect gauges(tab)[0] == "10.0 mm"
+}
+
+test "a double click starts or ends a rehearsal, and does nothing more" {
+  set_time_limit(2m)
+  (width, height) = each((1280, 800), (820, 1100), (390, 800))
+  tab = open_tab("/")
+  tab.resize(width, height)
+  tab.double_click("Rehearse")
+  expect rehearsals(tab) == ["127 g lifted out", "2 rehearsals left this year"]
+  tab.double_click("Put it back")
+  expect rehearsals(tab) == ["2 rehearsals left this year"] and ledger(tab) == untouched
+  tab.double_click("Rehearse")
+  tab.double_click("Do it for real")
+  expect ledger(tab)[1] == "127 g" and tab.is_enabled("Hand it back anyway")
 }
