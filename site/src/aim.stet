@@ -27,8 +27,10 @@ pub live portion = play.game.on_table().cut(@knife).portion
 pub live grams = weigh(@portion)
 pub live refusal = play.game.refusal(@grams)
 
-pub live can_rehearse =
-  @is_cutting and @refusal is none and not play.game.is_rehearsing() and play.game.rehearsals_left > 0
+pub live can_rehearse = @is_cutting
+  and @refusal is none
+  and not play.game.is_rehearsing()
+  and play.game.rehearsals_left > 0
 
 fn upright_on(cake: Cake) -> Knife {
   middle = cake.center()

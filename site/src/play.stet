@@ -2,6 +2,7 @@
 import storage
 import extra/undo { History }
 import ./best
+import ./rules/cake { Cake }
 import ./rules/fitting { Grip }
 import ./rules/game { Game, Recipe }
 import ./rules/knife { Knife }
@@ -16,22 +17,31 @@ var pushes = History<Game>.new(max_steps: 200)
 // A rehearsal has an Undo of its own, so that the real pushes are still there if it's put back.
 var rehearsed_pushes = History<Game>.new(max_steps: 200)
 
-pub live can_undo =
-  if @game.is_rehearsing() { @rehearsed_pushes.can_undo() } else { @pushes.can_undo() }
+pub live can_undo = if @game.is_rehearsing() {
+  @rehearsed_pushes.can_undo()
+} else {
+  @pushes.can_undo()
+}
 
-// Once another tab has changed the game, this one's pushes aren't the latest.
-live saved = storage.slot("game", Game(family_recipe), on.outside_change: forget_pushes())
+// The real cake, as this tab's last move left it.
+var own_cake: Cake? = none
+
+live saved = storage.slot("game", Game(family_recipe), on.outside_change: catch_up())
 pub live game = @saved.value
 
-fn forget_pushes() {
-  @pushes.clear()
+// Once another tab has changed a cake, this one's pushes on it aren't the latest. A rehearsal there
+// leaves the real cake alone.
+fn catch_up() {
   @rehearsed_pushes.clear()
+  if @own_cake != @game.cake { @pushes.clear() }
 }
 
 // This is the only way to change the game, as app.stet claims. A tab that has missed another's
 // change only catches up.
 fn make(move: Move, seen: Game) -> ignorable Bool {
-  @saved.change(it => moves.make(move, seen, edit it))
+  if not @saved.change(it => moves.make(move, seen, edit it)) { return false }
+  @own_cake = @game.cake
+  true
 }
 
 // Returns false if the portion is refused.
@@ -56,7 +66,7 @@ pub fn lift_out(knife: Knife) -> Bool {
 // Returns false unless the rehearsed cake is just as it was shown.
 pub fn do_for_real(shown: Game) -> Bool {
   if not make(:do_for_real, shown) { return false }
-  forget_pushes()
+  @pushes.clear()
   true
 }
 
@@ -74,20 +84,24 @@ pub fn push(index: Int, wanted: Motion, grip: Grip) {
 
 pub fn undo_push() {
   var earlier = copy @game
-  edit history = if earlier.is_rehearsing() { @rehearsed_pushes } else { @pushes }
-  if history.undo(edit earlier) { make(:undo(earlier), @game) }
+  if @game.is_rehearsing() {
+    if @rehearsed_pushes.undo(edit earlier) { make(:undo(earlier), @game) }
+  } else if @pushes.undo(edit earlier) and not make(:undo(earlier), @game) {
+    // If this tab had only missed a rehearsal, the step is still good.
+    @pushes.redo(edit earlier)
+  }
 }
 
 // Returns false unless the cake is just as it was shown.
 pub fn hand_back(shown: Game) -> Bool {
+  if not make(:hand_back, shown) { return false }
   @pushes.clear()
-  make(:hand_back, shown)
+  true
 }
 
 pub fn start_next_year() { make(:start_next_year, @game) }
 
 pub fn start_over(recipe: Recipe) {
   best.offer(@game.score())
-  make(:start_over(recipe), @game)
-  forget_pushes()
+  if make(:start_over(recipe), @game) { @pushes.clear() }
 }

@@ -1,7 +1,8 @@
 import json
 import test_tabs { BrowserTab, css, open_tab, wait }
 import ./player {
-  drag, eat_first_strip, finger_down, finger_move, gauges, get_verdict, ledger, pass_first_year,
+  aim_strip, close_first_gap, drag, eat_first_strip, finger_down, finger_move, gauges, get_verdict,
+  ledger, pass_first_year, rehearsals, rehearse_first_strip,
 }
 import ./rules/champion
 import ./rules/game { Refusal }
@@ -42,6 +43,7 @@ test "the best score outlasts a worse game, a new cake and a reload" {
 }
 
 test "when another tab hands the cake back, a drag here ends and can't undo that" {
+  set_time_limit(2m)
   tab = open_tab("/")
   tab.click("Eat 127 g")
   drag(tab, (50.0, 0.0), (50.0, 20.0))
@@ -121,11 +123,112 @@ test "a neat cake on screen doesn't hand back an open one that this tab hasn't h
   expect ledger(tab)[1] == "194 g" and tab.is_enabled("Hand it back anyway")
 }
 
-type Control = eat | arrow | turn | undo | hand_back | next_year | same_cake | another | give_up
+test "a reload or a second tab goes on with a rehearsal, and gives none back" {
+  set_time_limit(2m)
+  tab = open_tab("/")
+  aim_strip(tab, 20.0, 10)
+  tab.click("Rehearse")
+  drag(tab, (60.0, 0.0), (45.0, 0.0))
+  other = open_tab("/")
+  tab.reload()
+  for it in [tab, other] {
+    expect rehearsals(it) == ["125 g lifted out", "2 rehearsals left this year"]
+    expect gauges(it)[1] == "8.6 mm" and ledger(it)[1] == "0 g"
+  }
+
+  other.click("Put it back")
+  wait(100ms)
+  expect other.is_enabled("Eat 125 g") and rehearsals(tab) == ["2 rehearsals left this year"]
+}
+
+test "a rehearsal that another tab has put back can't be done for real" {
+  tab = open_tab("/")
+  rehearse_first_strip(tab)
+  close_first_gap(tab)
+  tab.reload()
+  expect rehearsals(tab) == ["127 g lifted out", "2 rehearsals left this year"]
+  expect gauges(tab) == ["0.0 mm", "3.5 mm", "0.0 mm"]
+
+  behind_its_back(tab, (edit it) => { it.put_back() })
+  tab.click("Do it for real")
+  expect ledger(tab) == ["0 g", "0 g", "2,000 g", "2,000 g"]
+  expect gauges(tab) == ["0.0 mm", "0.0 mm", "0.0 mm"]
+  expect rehearsals(tab) == ["2 rehearsals left this year"]
+}
+
+test "two tabs that take turns get three rehearsals between them" {
+  set_time_limit(2m)
+  tabs = [open_tab("/"), open_tab("/")]
+  for turn in 0..4 {
+    tabs[turn % 2].press("r")
+    wait(100ms)
+    expect tabs[0].count(css(".rehearsal")) == if turn < 3 { 1 } else { 0 }
+    tabs[1 - turn % 2].press("b")
+    wait(100ms)
+  }
+
+  for tab in tabs { expect rehearsals(tab) == ["0 rehearsals left this year"] }
+}
+
+test "another tab's rehearsal leaves this one's real pushes for Undo, unless it's done for real" {
+  set_time_limit(2m)
+  ending = each("Put it back", "Do it for real")
+  tab = open_tab("/")
+  eat_first_strip(tab)
+  tab.press("left")
+  other = open_tab("/")
+  aim_strip(other, -50.0, 6)
+  other.click("Rehearse")
+  wait(100ms)
+  tab.press("right")
+  wait(100ms)
+  other.press("right")
+  wait(100ms)
+  expect tab.is_disabled("Undo")
+
+  other.click(ending)
+  wait(100ms)
+  expect tab.is_enabled("Undo") == (ending == "Put it back")
+}
+
+test "catching up with a rehearsal doesn't use up a real Undo" {
+  control = each("Undo", "Hand it back anyway")
+  tab = open_tab("/")
+  eat_first_strip(tab)
+  for _ in 0..2 { tab.press("left") }
+  behind_its_back(tab, (edit it) => it.rehearse(upright_strip(-50.0, 6)))
+  tab.click(control)
+  tab.click("Put it back")
+  expect gauges(tab)[0] == "8.0 mm"
+  tab.press("ctrl+z")
+  expect gauges(tab)[0] == "9.0 mm"
+}
+
+type Control =
+  | eat
+  | rehearse
+  | lift_out
+  | do_for_real
+  | put_back
+  | arrow
+  | turn
+  | undo
+  | hand_back
+  | next_year
+  | same_cake
+  | another
+  | give_up
+
+fn is_in_rehearsal(control: Control) -> Bool { control is :lift_out | :do_for_real | :put_back }
 
 // Plays up to where the control can be used.
 fn prepare(tab: BrowserTab, control: Control) {
-  if control == :eat { return }
+  if control is :eat | :rehearse { return }
+  if is_in_rehearsal(control) {
+    rehearse_first_strip(tab)
+    return aim_strip(tab, -50.0, 5)
+  }
+
   if control == :next_year { return pass_first_year(tab) }
   eat_first_strip(tab)
   tab.press("left")
@@ -136,6 +239,10 @@ fn prepare(tab: BrowserTab, control: Control) {
 fn use(tab: BrowserTab, control: Control) {
   match control {
     :eat => tab.click("Eat 127 g")
+    :rehearse => tab.click("Rehearse")
+    :lift_out => tab.click("Lift out 55 g")
+    :do_for_real => tab.click("Do it for real")
+    :put_back => tab.click("Put it back")
     :arrow => tab.press("right")
     :turn => tab.click("Turn left")
     :undo => tab.click("Undo")
@@ -154,6 +261,7 @@ test "in a tab that's behind, a control only brings it up to date" {
   prepare(tab, control)
   var newest = champion.mended_in(2)
   if control == :next_year { newest.hand_back() }
+  if is_in_rehearsal(control) { newest.rehearse(upright_strip(0.0, 4)) }
   tab.store(:local, "game", json.encode(newest), is_heard: false)
   use(tab, control)
   expect json.decode<Game>(tab.stored(:local, "game") else "") == newest

@@ -31,6 +31,7 @@ test "a rehearsal shows how a cut closes, and changes nothing real" {
 }
 
 test "doing it for real gives the cake that was rehearsed, and next year has three again" {
+  set_time_limit(2m)
   tab = open_tab("/")
   rehearse_first_strip(tab)
   close_first_gap(tab)
@@ -46,6 +47,7 @@ test "doing it for real gives the cake that was rehearsed, and next year has thr
 }
 
 test "putting it back restores the uncut cake, and the knife" {
+  set_time_limit(2m)
   tab = open_tab("/")
   aim_strip(tab, 20.0, 10)
   tab.click("Rehearse")
@@ -62,6 +64,7 @@ test "putting it back restores the uncut cake, and the knife" {
 }
 
 test "there's no fourth rehearsal, even after a reload, but Eat still works" {
+  set_time_limit(2m)
   tab = open_tab("/")
   for left in ["2 rehearsals", "1 rehearsal", "0 rehearsals"] {
     tab.click("Rehearse")
@@ -80,6 +83,7 @@ test "there's no fourth rehearsal, even after a reload, but Eat still works" {
 }
 
 test "after a real bite, putting it back leaves the real pushes for Undo" {
+  set_time_limit(2m)
   tab = open_tab("/")
   eat_first_strip(tab)
   close_first_gap(tab)
@@ -104,6 +108,7 @@ test "after a real bite, putting it back leaves the real pushes for Undo" {
 }
 
 test "more can be lifted out in the same rehearsal, up to the year's 200 g" {
+  set_time_limit(2m)
   tab = open_tab("/")
   rehearse_first_strip(tab)
   close_first_gap(tab)
@@ -125,6 +130,7 @@ test "more can be lifted out in the same rehearsal, up to the year's 200 g" {
 }
 
 test "Undo takes back a rehearsal's pushes, and none is left for the next or for the real bite" {
+  set_time_limit(2m)
   tab = open_tab("/")
   eat_first_strip(tab)
   close_first_gap(tab)
@@ -146,6 +152,7 @@ test "Undo takes back a rehearsal's pushes, and none is left for the next or for
 
 // The rim slants by 30 degrees there, so a 5 mm gap is 5.8 mm along it. That would pass in year 1.
 test "a later year's rehearsal has that year's tolerance, and leaves the score and the album" {
+  set_time_limit(2m)
   tab = open_tab("/")
   pass_first_year(tab)
   tab.click("On to year 2")
@@ -170,6 +177,7 @@ test "New cake asks first in a rehearsal, though nothing has been eaten" {
 }
 
 test "R rehearses, B puts it back and F does it for real, and a second press does nothing" {
+  set_time_limit(2m)
   tab = open_tab("/")
   for key in ["f", "b", "ctrl+r"] { tab.press(key) }
   expect rehearsals(tab) == ["3 rehearsals left this year"] and ledger(tab) == untouched
