@@ -84,6 +84,8 @@ h1 em { color: var(--gold) }
   box-shadow: 0 6px 18px rgb(0 0 0 / 0.35);
 }
 
+.readings, .next-step { display: grid; gap: 0.7rem }
+
 .paper button.primary { min-height: 2.75rem; font-size: 1.05rem; font-weight: 600 }
 
 /* On a tablet, the title goes above the cake, and the ledger and the album below it. */
@@ -98,21 +100,32 @@ h1 em { color: var(--gold) }
   }
 }
 
-/* On a phone, the tools come right under the cake, and Mrs. Pruitt talks above it. */
+/* On a phone, the first screen has the cake, with the year, the score and her measurements right
+   under it. The tools come next, and Mrs. Pruitt talks above it. */
 @media (max-width: 719px) {
   .game {
-    grid-template: "title" "neighbor" "board" "tools" "inspection" "ledger" "album" 1fr / minmax(0, 30rem);
-    gap: 0.6rem;
-    padding: 0.75rem 0.6rem;
-    --tools-height: 13.5rem;
-    --neighbor-height: 5.25rem;
+    grid-template:
+      "title" "neighbor" "board" "standing" "readings" "tools" "next-step" "ledger" "best" "album" 1fr
+      / minmax(0, 30rem);
+    gap: 0.3rem;
+    padding: 0.4rem 0.6rem 0.75rem;
+    --tools-height: 12.25rem;
+    --neighbor-height: 4.9rem;
   }
 
-  h1 { font-size: 1.6rem }
+  h1 { font-size: 0.95rem }
+  .game > header { grid-template-columns: 1fr auto; gap: 0.3rem; align-items: center }
   .game > header > p { display: none }
-  .controls { display: contents }
+  .controls, .paper.inspection { display: contents }
   .controls > figure, .rehearsal { grid-area: neighbor }
-  .paper { padding: 0.75rem; gap: 0.5rem }
+  .paper { padding: 0.5rem 0.75rem; gap: 0.3rem }
   .tools, .outcome { grid-area: tools }
-  .inspection { grid-area: inspection; margin-bottom: 0.6rem }
+  .readings { grid-area: readings; gap: 0.1rem }
+  .next-step { grid-area: next-step }
+  .readings, .next-step { padding: 0.45rem 0.75rem; border-radius: 14px; background: var(--cream) }
+}
+
+/* Controls are taller on a touch screen, and her verdict has to take up as much room as they do. */
+@media (max-width: 719px) and (pointer: coarse) {
+  .game { --tools-height: 14.25rem }
 }

@@ -31,8 +31,8 @@ view Page() {
       if play.game.is_rehearsing() { <RehearsalCard/> } else { <Neighbor/> }
       if visit.phase == :carving { <Tools/> } else { <Outcome/> }
       <section class="paper inspection" aria-label="Inspection">
-        <Gauges/>
-        <NextStep/>
+        <div class="readings"><Gauges/></div>
+        <div class="next-step"><NextStep/></div>
       </section>
     </div>
     <Album/>

@@ -27,3 +27,11 @@
 }
 
 .size { color: var(--tone); font-weight: 600; text-align: end; font-variant-numeric: tabular-nums }
+
+/* On a phone, the three stand side by side. */
+@media (max-width: 719px) {
+  .gauges { grid-template-columns: repeat(3, 1fr); gap: 0.7rem; font-size: min(0.8rem, 3.2vw) }
+  .gauge { grid-template-columns: auto 1fr; gap: 0.2rem 0.25rem; white-space: nowrap }
+  .size { text-align: start }
+  .bar { grid-area: 2 / 1 / auto / -1; height: 0.4rem }
+}

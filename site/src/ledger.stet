@@ -9,10 +9,12 @@ pub view Ledger() {
   live game = visit.game
 
   <section class="ledger" aria-label="Ledger">
-    <h2 class="year">"Year {@game.year()}"</h2>
-    <div class="score">
-      <strong>{in_grams(@game.score())}</strong>
-      <span>"eaten unnoticed"</span>
+    <div class="standing">
+      <h2 class="year">"Year {@game.year()}"</h2>
+      <div class="score">
+        <strong>{in_grams(@game.score())}</strong>
+        <span>"eaten unnoticed"</span>
+      </div>
     </div>
     <dl>
       <div><dt>"Eaten this year"</dt><dd>{in_grams(@game.helping())}</dd></div>

@@ -11,3 +11,8 @@
 
 .help { width: min(36rem, 100% - 2rem); color: var(--ink); background: var(--cream) }
 h2 { font: 600 1.7rem / 1.1 var(--font-heading); outline: none }
+
+@media (max-width: 719px) {
+  .menu { flex-wrap: nowrap; gap: 0.25rem }
+  .menu button { padding-inline: 0.45rem; white-space: nowrap }
+}

@@ -51,7 +51,7 @@ q { font: italic 1.02rem / 1.22 var(--font-heading) }
 @keyframes shudder { to { translate: 3px 0 } }
 
 @media (max-width: 719px) {
-  figure { grid-template-columns: 4.5rem 1fr }
-  figcaption { padding-block: 0.3rem }
-  q { font-size: 0.92rem }
+  figure { grid-template-columns: 4rem 1fr }
+  figcaption { gap: 0; padding: 0.2rem 0.6rem }
+  q { font-size: 0.88rem; line-height: 1.15 }
 }

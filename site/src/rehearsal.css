@@ -17,3 +17,9 @@ h2 { display: flex; align-items: center; gap: 0.4rem; margin: 0; color: inherit;
 
 .endings { grid-column: 1 / -1; display: grid; grid-template-columns: 1fr 1fr; gap: 0.5rem }
 button { min-height: 2.75rem; font-weight: 600 }
+
+@media (max-width: 719px) {
+  .rehearsal { gap: 0.15rem 0.5rem; padding: 0.15rem 0.5rem 0.25rem }
+  h2 { font-size: 1.1rem }
+  button { min-height: 2.5rem }
+}
