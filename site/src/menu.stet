@@ -6,7 +6,7 @@ import ./keys
 import ./ledger { in_grams }
 import ./play
 import ./readings { in_millimeters }
-import ./rules/game { appetite, smallest_portion }
+import ./rules/game { appetite, rehearsals_a_year, smallest_portion }
 import ./rules/neighbor { first_tolerance, last_tolerance, tightening }
 import ./sounds
 import ./visit
@@ -57,6 +57,16 @@ view Help(on.close) {
         "If it passes, what you ate is scored, and the same pieces return next year, stuck together."
       </li>
     </ol>
+    <h3>"Rehearsals"</h3>
+    <p>
+      "To see how a cut will close before you bite, choose " <b>"Rehearse"</b>
+      ". The portion is lifted out in pretense, and you can mend the cake and lift out more, as far "
+      "as you have room. Then "
+      <b>"Do it for real"</b>
+      " eats it all and leaves the pieces as they "
+      "lie, and " <b>"Put it back"</b> " restores the cake and the knife. You have "
+      "{rehearsals_a_year} rehearsals a year. Starting one spends it, and unused ones don't carry over."
+    </p>
     <h3>"What Mrs. Pruitt measures"</h3>
     <ul>
       <li><b>"Notches: "</b> "a gap, a dent in the outline, or a cut side left bare."</li>
