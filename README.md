@@ -42,7 +42,7 @@ The brief left these open.
 - The hints measure the rehearsed cake against this year's tolerance. The ledger, the best score and the album stay real. The cake can't be handed back, and New cake asks first.
 - **Do it for real** eats all that was lifted out, whatever the hints say, and leaves the pieces as they're shown, even in the middle of a drag. There's then nothing to undo.
 - **Put it back** restores the cake, and the real pushes that Undo could take back. The knife is in hand again, where it was when the rehearsal began. As always, the Undo button is under Push, and its key works with either tool.
-- A rehearsal is saved with its knife, so a reload or another tab goes on with it, and gives none back. Undo is forgotten on a reload. A game that was saved before there were rehearsals has three left.
+- A rehearsal is saved with its knife, so a reload or another tab goes on with it, and gives none back. Undo is forgotten on a reload, and for a cake that another tab has changed. A game that was saved before there were rehearsals has three left.
 
 On a phone of 390 by 800, the cake, the three measurements, the year and the score show together without scrolling.
 
@@ -53,17 +53,20 @@ The claims are in site/src/rules, and are about calls that return.
 - **The weights add up.** The pieces on the plate and what's been eaten are whole grams, and always total 2,000. So do the score, this year's helping and the pieces.
 - **She objects only beyond the tolerance.** A cake that's handed back passes exactly when no flaw that was measured on it is over that year's tolerance, whose figures are those above. Otherwise she names the largest of those flaws, which has a place. Finding and measuring the flaws is only tested.
 - **Each year starts with exactly the pieces left the year before,** with the same shapes, places and weights, as one chunk. Handing the cake back doesn't change it, and nothing can until the next year starts, short of a new game.
+- **A rehearsal changes nothing real until it's done for real.** Short of a new game, no other move in one changes the real cake, the score or the album, and the cake can't be handed back. Putting it back leaves exactly the pieces, places and weights that you had.
+- **Doing it for real gives exactly the rehearsed cake,** which can then be handed back at the same tolerance. That the page shows and measures that cake, even in the middle of a drag, is only tested.
+- **A year has three rehearsals and 200 g.** One starts exactly when the portion could be eaten, none is under way and one is left. That costs one, and only a new year or a new game brings the count back, to three. Another portion is lifted out exactly when it's at least 40 g, and fits in the 200 with all that's been eaten and lifted out that year.
 - **A push moves one chunk.** All of its pieces go by the same motion and keep their weights and their shapes as baked, and the other chunks stay where they lie. That the motion doesn't stretch a piece is proved for joining two turns, and only tested from the player's hand to the plate.
 - **Undo only moves pieces.** It's accepted just while the cake is being mended, and only if it leaves the same pieces in the same chunks. That they go back to where they last were is only tested.
 - **The album gains exactly the cake that passed,** and never loses or changes one. Drawing it is only tested.
-- **A portion is eaten exactly when it's allowed:** before the cake is handed back, and from 40 g to what's left of the year's 200. The cake is never all gone. Which pieces the knife takes is only tested.
+- **A portion is eaten exactly when it's allowed:** before the cake is handed back, outside a rehearsal, and from 40 g to what's left of the year's 200. The cake is never all gone. Which pieces the knife takes is only tested.
 - Passing adds the year's helping to the score, and being caught adds nothing. Until a new game, nothing eaten comes back, the score never falls, and being caught is final. Any method that's added to Game has to keep that too.
 
 **The page changes the saved game only by those rules.** By a claim in site/src/app.stet, the compiler refuses any write to storage except through four short functions. `play.make` applies a move to the newest saved game, and the other three save the best score, Hints and Sound. A move is refused unless that's the game that the tab says it was showing, so a tab that has missed another's change only catches up. What those four functions do, and which move a control asks for, is only tested.
 
 ## What's checked as it runs
 
-A saved game is checked as it's read. If its weights don't add up, its helping is too large, or it's caught for a flaw within the tolerance, a new game starts. Its shapes and places are taken on trust. If two tabs save within a few milliseconds, one's move can be lost, and a browser that's killed can lose its last minute of moves.
+A saved game is checked as it's read. If its weights don't add up, its helping or its rehearsal is too large, its rehearsal wasn't counted, or it's caught for a flaw within the tolerance, a new game starts. Its shapes and places are taken on trust. If two tabs save within a few milliseconds, one's move can be lost, and a browser that's killed can lose its last minute of moves. A rehearsal that was never saved, for those reasons or because storage is full, is given back by a reload.
 
 ## What's only tested
 
@@ -76,6 +79,8 @@ A saved game is checked as it's read. If its weights don't add up, its helping i
 - That a cut takes what's under the knife, that a piece's weight is within a gram of what its size says, and that pieces never overlap or leave the table.
 - That the game can be won: a test replays a 14-year game.
 - That her verdict is the one that the hints gave, even if the cake is handed back in the middle of a drag.
+- That putting a rehearsal back returns the knife and keeps the real pushes for Undo, and that a double click only starts or ends one.
+- That a phone's first screen has all that it should, with a mouse or a touch screen.
 - The page: its figures, some of the canvas's pixels, dragging, touch, keys, Undo, saving, and a second tab, including one that has missed a change.
 
 How it looks was checked by eye. The sounds run in the tests, but nobody has listened to them.
@@ -84,6 +89,6 @@ How it looks was checked by eye. The sounds run in the tests, but nobody has lis
 
 - site/src/rules has the geometry, the cake, the inspection, the game and its moves, with no vars or views.
 - site/src/picture draws on the canvas.
-- site/src has the state (play, best, aim, mend, visit, readings), the input (pointer, keys) and the views.
+- site/src has the state (play, best, aim, mend, rehearsal, visit, readings), the input (pointer, keys) and the views.
 
 It uses Stet's look, icons, dialog, shortcuts, storage and undo. It leaves out extra/gestures, which pans and zooms a whole picture and can't turn anything, and extra/data_table, since the ledger is four fixed figures and the album is a row of pictures.

@@ -79,7 +79,8 @@ spec fn is_only_pretense(before: Game, after: Game) -> Bool {
     and (identical(after.cake, before.cake) or is_made_real)
 }
 
-// Each rehearsal costs one of the year's three, and only a new year brings any back.
+// Each rehearsal costs one of the year's three, and only a new year brings any back. Nor can a
+// portion be returned within a rehearsal, which would be another try for free.
 spec fn is_rationed(before: Game, after: Game) -> Bool {
   if before.stage is :passed and after.stage is :carving {
     after.rehearsals_left == 3 and after.rehearsal is none
@@ -87,6 +88,7 @@ spec fn is_rationed(before: Game, after: Game) -> Bool {
     after.rehearsals_left == before.rehearsals_left - 1
   } else {
     after.rehearsals_left == before.rehearsals_left
+      and (after.rehearsal is none or after.on_table().eaten >= before.on_table().eaten)
   }
 }
 

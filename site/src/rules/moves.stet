@@ -38,7 +38,16 @@ pub fn make(move: Move, seen: Game, edit game: Game) -> Bool {
   // Nothing is ever done to a game that the player hasn't seen.
   claim if result { old game == seen }
 
-  // Otherwise, these are never refused, and a rehearsal can always be ended either way.
+  // Short of a new game, only doing it for real lets a rehearsal touch the real cake.
+  claim if result and (seen.is_rehearsing() or move is :rehearse(_)) {
+    match move {
+      :start_over(_) => true
+      :do_for_real => identical(game.cake, (old game).on_table())
+      else => identical(game.cake, old game.cake)
+    }
+  }
+
+  // On a game that was seen, these are never refused, and a rehearsal can be ended either way.
   claim if old game == seen and move is :hand_back | :start_next_year | :start_over(_) { result }
   claim if old game == seen and move is :do_for_real | :put_back { result == seen.is_rehearsing() }
 
