@@ -16,6 +16,8 @@ It's written in Stet, whose pages are experimental. It has only been tried in Ch
 
 To see how a cut will close before you bite, **Rehearse** it (R). The portion is lifted out in pretense, and you mend as usual. Then **Do it for real** (F), or **Put it back** (B).
 
+For fine work, **Closer** (C) switches between the whole table and a close view.
+
 "How to play" on the page lists the keys. The game and your best score are saved in the browser.
 
 ## The rules
@@ -44,7 +46,18 @@ The brief left these open.
 - **Put it back** restores the cake, and the real pushes that Undo could take back. The knife is in hand again, where it was when the rehearsal began. As always, the Undo button is under Push, and its key works with either tool.
 - A rehearsal is saved with its knife, so a reload or another tab goes on with it, and gives none back. Undo is forgotten on a reload, and for a cake that another tab has changed. A game that was saved before there were rehearsals has three left.
 
-On a phone of 390 by 800, the cake, the three measurements, the year and the score show together without scrolling.
+### The close view
+
+- It shows 140 mm across in place of 280. Words, rings, handles and the gold knob keep their size on the screen, and so does how near you have to press.
+- It's centered on the middle of the cake when it's switched on, and afresh at each new year, new game and reload, even if another tab did that. Otherwise it holds still.
+- What's under the pointer is what you cut or take hold of, so a drag goes half as many millimeters. The keys and the Turn buttons take the same steps in both views.
+- A handle or a knob that's outside the picture can't be taken hold of. A flaw that's outside it still counts in the measurements, though you can't see its ring.
+- Switching moves no piece, and changes no weight, measurement, rehearsal or Undo. C does nothing during a drag. If the button or another tab switches then, the picture changes when the drag is over.
+- **Her inspection and her verdict always show the whole table,** since she has to point at a flaw that you can see. The button is among the tools, and comes back with them, still on.
+- With the cake near the table's edge, the view reaches past that edge. Pieces and handles still stop there, so a new line is the part of your drag that's over the table.
+- It's off for a new player, and the choice is saved. The album's pictures don't change.
+
+On a phone of 390 by 800, the cake, the three measurements, the year and the score show together without scrolling, and so does Closer while you cut, mend or rehearse.
 
 ## What's proved
 
