@@ -1,6 +1,7 @@
 import ./album { Album }
 import ./best
 import ./board { Board }
+import ./closer
 import ./gauges { Gauges }
 import ./keys
 import ./ledger { Ledger }
@@ -15,8 +16,8 @@ import ./tools { Tools }
 import ./visit
 
 // No handler, action or task changes the saved game but by a move of the rules. Each of the other
-// three is one line that saves a slot of its own.
-claim never uses Storage.set except [play.make, best.offer, readings.show, sounds.toggle]
+// four is a line or two that saves a slot of its own.
+claim never uses Storage.set except [play.make, best.offer, readings.show, sounds.toggle, closer.toggle]
 
 view Page() {
   <main class="game light" on.keydown={keys.press(event)}>

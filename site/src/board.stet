@@ -1,6 +1,7 @@
 // The canvas.
 import browser
 import ./aim
+import ./closer
 import ./mend
 import ./picture/guides { Aim, Grasp }
 import ./picture/marks { Mark }
@@ -15,6 +16,7 @@ import ./visit
 const pixels = 1400
 
 live scene = Scene {
+  frame: closer.frame,
   cake: mend.cake,
   aim: shown_aim(),
   grasp: shown_grasp(),

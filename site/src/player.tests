@@ -1,4 +1,5 @@
-// What a player does and sees, in millimeters from the middle of the plate.
+// What a player does and sees, in millimeters from the middle of the plate. In the close view, the
+// same numbers are the same spots on the screen.
 import test_tabs { BrowserTab, TestColor, css, wait }
 
 fn to_pixels(tab: BrowserTab, millimeters: F64) -> F64 {

@@ -1,8 +1,8 @@
 // Turns presses and drags on the canvas into moves of the knife, or of a chunk.
 import ./aim
+import ./closer
 import ./mend
 import ./play
-import ./rules/fitting { table_reach }
 import ./rules/knife { Knife }
 import ./rules/plane { Point, Segment, angle_between, distance, point, slide, turn_about }
 
@@ -36,7 +36,7 @@ task end_stale_drag {
 }
 
 fn position(event: PointerEvent) -> Point {
-  (point(event.x / event.width, event.y / event.height) * 2.0 - 1.0) * table_reach
+  closer.frame.place_at(point(event.x / event.width, event.y / event.height))
 }
 
 fn hold_at(at: Point) -> Hold? {

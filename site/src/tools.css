@@ -1,4 +1,10 @@
-.segmented { display: grid; grid-auto-flow: column; grid-auto-columns: 1fr; width: 100% }
+/* Closer shares the tools' row, since a phone's first screen has no room for another. */
+.toolbar { display: grid; grid-template-columns: 1fr auto; gap: 0.4rem }
+.toolbar button { gap: 0.2rem; padding-inline: 0.25rem; font-size: 0.875rem }
+.segmented { display: grid; grid-auto-flow: column; grid-auto-columns: auto; width: 100% }
+
+.toolbar .closer { padding-inline: 0.5rem }
+.closer[aria-pressed="true"] { color: var(--cream); background: var(--cloth) }
 
 .width {
   display: grid;

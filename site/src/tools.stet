@@ -1,6 +1,7 @@
 // The player's controls.
 import icons { Icon }
 import ./aim
+import ./closer
 import ./mend
 import ./play
 import ./readings
@@ -9,15 +10,20 @@ import ./rules/knife { Shape, narrowest, widest }
 
 pub view Tools() {
   <section class="paper tools" aria-label="Tools">
-    <div class="segmented" role="group" aria-label="Tool">
-      <ShapeButton shape={:strip}><Icon name={icons.rectangle_vertical}/>"Strip"</ShapeButton>
-      <ShapeButton shape={:wedge}><Icon name={icons.triangle}/>"Wedge"</ShapeButton>
-      <button
-        aria-pressed={not aim.is_cutting}
-        disabled={not play.game.is_mending()}
-        on.click={aim.put_down()}
-      >
-        <Icon name={icons.hand}/>"Push"
+    <div class="toolbar">
+      <div class="segmented" role="group" aria-label="Tool">
+        <ShapeButton shape={:strip}><Icon name={icons.rectangle_vertical}/>"Strip"</ShapeButton>
+        <ShapeButton shape={:wedge}><Icon name={icons.triangle}/>"Wedge"</ShapeButton>
+        <button
+          aria-pressed={not aim.is_cutting}
+          disabled={not play.game.is_mending()}
+          on.click={aim.put_down()}
+        >
+          <Icon name={icons.hand}/>"Push"
+        </button>
+      </div>
+      <button class="closer" aria-pressed={closer.is_on} on.click={closer.toggle()}>
+        <Icon name={if closer.is_on { icons.check } else { icons.zoom_in }}/>"Closer"
       </button>
     </div>
     if aim.is_cutting { <Cutting/> } else { <Pushing/> }

@@ -1,7 +1,7 @@
 // Everything that's on the table at one moment.
 import browser
 import ../rules/cake { Cake }
-import ../rules/fitting { table_reach }
+import ../rules/frame { Frame }
 import ../rules/plane { Point }
 import ./drawing { Pen, start_over }
 import ./guides { Aim, Grasp, draw_aim, draw_grasp }
@@ -12,6 +12,7 @@ import ./still_life { draw_pieces, draw_plate }
 import ./textures { Textures }
 
 pub data Scene {
+  frame: Frame,
   cake: Cake,
   aim: Aim?,
   grasp: Grasp?,
@@ -22,7 +23,9 @@ pub data Scene {
 }
 
 pub fn draw(pen: Pen, scene: Scene, textures: Textures) {
-  start_over(pen, table_reach)
+  frame = scene.frame
+  start_over(pen, frame.reach)
+  pen.translate(-frame.middle.x, -frame.middle.y)
   draw_table(pen, scene, textures)
   if scene.grasp is some(grasp) { draw_grasp(pen, grasp) }
   if scene.aim is some(aim) { draw_aim(pen, aim) }
