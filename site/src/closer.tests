@@ -1,6 +1,11 @@
 // Places here are spots on the screen, from -140 to 140 across the picture in either view.
+import json
 import test_tabs { BrowserTab, TestColor, css, open_tab }
 import ./player { aim_strip, color_at, drag, eat_first_strip, gauges, sight_at }
+import ./rules/game { Game }
+import ./rules/helpers { upright_strip }
+import ./rules/knife { Knife }
+import ./rules/plane { distance, point, slide }
 
 with test_tabs
 
@@ -81,4 +86,84 @@ test "it's centered on the cake as it lies when it's switched on, and at a reloa
 // Whether what's left of the middle cherry, which is 8 mm wide, is seen close up at this spot.
 fn has_cherry_at(tab: BrowserTab, x: F64) -> Bool {
   [-10.0, -6.0, 6.0, 10.0].map(it => sight_at(tab, x + it, 0.0)) == [:cake, :cherry, :cherry, :cake]
+}
+
+fn is_ring_red(color: TestColor) -> Bool { color.r > 200 and color.g < 90 and color.b > 35 }
+
+// The gap is marked on its face at x = 5. The ring's radius is 7.5, and the label, which is 8 high
+// and about 30 wide, starts 9 from its middle.
+test "a mark and its words keep their size" {
+  tab = open_tab("/")
+  eat_first_strip(tab)
+  for x in [5.0, 10.0] {
+    expect is_ring_red(color_at(tab, x, 7.5))
+    expect sight_at(tab, x + 25.0, 3.0) == :pale and sight_at(tab, x + 25.0, 5.5) == :cake
+    expect sight_at(tab, x + 45.0, 0.0) == :cake
+    tab.click("Closer")
+  }
+}
+
+// The gap's right-hand face is at x = 65, which is 10 from the picture's edge.
+test "a label near the edge of the close view goes on the side that has room" {
+  tab = open_closer()
+  tab.set_reduced_motion(true)
+  aim_strip(tab, 120.0, 10)
+  expect sight_at(tab, 100.0, -3.0) != :pale
+  tab.click("Eat 102 g")
+  expect sight_at(tab, 100.0, -3.0) == :pale
+}
+
+// A level strip weighs 127 g through the middle, and 121 g at 30 mm from it.
+test "close up, the knife's band follows the pointer, and a press beside it draws a new line" {
+  tab = open_closer()
+  drag(tab, (-100.0, 0.0), (100.0, 0.0))
+  drag(tab, (0.0, 9.0), (0.0, 69.0))
+  expect tab.is_enabled("Eat 121 g")
+  drag(tab, (0.0, 49.0), (0.0, -50.0))
+  expect tab.is_enabled("Eat 127 g")
+}
+
+fn is_gold(color: TestColor) -> Bool { (color.r, color.g, color.b) == (0xff, 0xd1, 0x66) }
+
+// Swung level with the first handle, the second gives a strip at 30 mm from the middle. A new
+// upright line there is 7 mm from it.
+test "close up, a handle keeps its size, and is taken from no farther away on the screen" {
+  (x, button) = each((10.0, "Eat 121 g"), (14.0, "Eat 127 g"))
+  tab = open_closer()
+  drag(tab, (-100.0, -60.0), (0.0, 60.0))
+  expect is_gold(color_at(tab, 4.0, 60.0)) and not is_gold(color_at(tab, 8.0, 60.0))
+  drag(tab, (x, 60.0), (x, -60.0))
+  expect tab.is_enabled(button)
+}
+
+// The handle is 4 mm beyond the picture's edge, and the press is on the band, 5 mm from it. So the
+// whole knife is carried to the middle. Swung by that handle, it would weigh 122 g.
+test "a handle that's outside the picture isn't taken hold of" {
+  tab = open_tab("/")
+  drag(tab, (30.0, 0.0), (30.0, 74.0))
+  tab.click("Closer")
+  drag(tab, (60.0, 138.0), (0.0, 138.0))
+  expect tab.is_enabled("Eat 127 g")
+}
+
+fn saved(tab: BrowserTab) -> Game {
+  json.decode<Game>(tab.stored(:local, "game") else panic("nothing was saved"))
+}
+
+// The halves are moved 20 mm apart, above and below the middle. The upper one's side then reaches
+// from y = -15 to -6, and the lower one's top starts at 15.
+test "close up, a piece is taken by its top or its side, and not from the bare plate" {
+  set_time_limit(2m)
+  (y, taken) = each((-40.0, some(1)), (-13.0, some(1)), (8.0, none), (20.0, some(0)))
+  var game = Game(10)
+  game.eat(Knife { ..upright_strip(0.0, 10), from: point(120.0, 0.0), to: point(-120.0, 0.0) })
+  for index, down in [10.0, -10.0] { game.push(index, slide(point(0.0, down)), :key) }
+  tab = open_tab("/")
+  tab.store(:local, "game", json.encode(game))
+  tab.click("Closer")
+  drag(tab, (0.0, y), (20.0, y))
+  if taken is some(index) { game.push(index, slide(point(10.0, 0.0)), :hand) }
+  for i, chunk in saved(tab).cake.chunks {
+    expect distance(chunk.hull()[0], game.cake.chunks[i].hull()[0]) < 0.1
+  }
 }

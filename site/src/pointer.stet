@@ -2,11 +2,14 @@
 import ./aim
 import ./closer
 import ./mend
+import ./picture/guides { handle_radius }
+import ./picture/still_life { drop }
 import ./play
 import ./rules/knife { Knife }
 import ./rules/plane { Point, Segment, angle_between, distance, point, slide, turn_about }
 
-// How near a press has to be to a handle or a chunk, in millimeters.
+// How near a press has to be to a handle or a chunk, in millimeters of the whole table. It's the
+// same on the screen in the close view.
 const slack = 12.0
 
 type Hold = new_stroke | knife_from | knife_to | whole_knife | chunk | turn_handle
@@ -42,23 +45,35 @@ fn position(event: PointerEvent) -> Point {
 fn hold_at(at: Point) -> Hold? {
   if aim.is_cutting { return hold_on_knife(at) }
   if not play.game.is_mending() { return none }
-  if distance(at, mend.turn_handle) < slack { return :turn_handle }
-  if mend.cake.chunk_near(at, slack) is none { none } else { :chunk }
+  if is_on_handle(at, mend.turn_handle) { return :turn_handle }
+  if chunk_at(at) is none { none } else { :chunk }
+}
+
+fn is_on_handle(at: Point, handle: Point) -> Bool {
+  frame = closer.frame
+  frame.shows(handle, handle_radius) and distance(at, handle) < slack * frame.scale()
+}
+
+// Close up, the slack doesn't reach the foot of a chunk's side, so that's looked for too.
+fn chunk_at(at: Point) -> Int? {
+  mend.cake.chunk_near(at, slack * closer.frame.scale())
+    else mend.cake.chunk_near(at - drop, slack - drop.y)
 }
 
 fn hold_on_knife(at: Point) -> Hold {
   knife = aim.knife
-  if distance(at, knife.to) < slack { return :knife_to }
-  if distance(at, knife.from) < slack { return :knife_from }
+  if is_on_handle(at, knife.to) { return :knife_to }
+  if is_on_handle(at, knife.from) { return :knife_from }
   off_line = Segment { from: knife.from, to: knife.to }.distance_to(at)
-  if off_line < max(F64(knife.width) / 2.0, 6.0) { :whole_knife } else { :new_stroke }
+  band = max(F64(knife.width), slack * closer.frame.scale())
+  if off_line < band / 2.0 { :whole_knife } else { :new_stroke }
 }
 
 pub fn press(event: PointerEvent) {
   if @drag is not none or event.button != 0 { return }
   start = position(event)
   hold = hold_at(start) else return
-  if hold == :chunk { mend.choose(mend.cake.chunk_near(start, slack) else return) }
+  if hold == :chunk { mend.choose(chunk_at(start) else return) }
   @drag = Drag { pointer: event.id, hold, start, knife: aim.knife }
 }
 

@@ -54,6 +54,16 @@ pub fn follow(pen: Pen, motion: Motion) {
   pen.transform(turn.x, turn.y, -turn.y, turn.x, shift.x, shift.y)
 }
 
+// Draws something larger or smaller than it is. The point `at` stays where it is.
+pub fn scaled_about(pen: Pen, at: Point, scale: F64, draw: fn()) {
+  pen.save()
+  pen.translate(at.x, at.y)
+  pen.scale(scale, scale)
+  pen.translate(-at.x, -at.y)
+  draw()
+  pen.restore()
+}
+
 // Wipes the canvas, and sets it up to show `reach` millimeters each way from its middle.
 pub fn start_over(pen: Pen, reach: F64) {
   half = F64(pen.canvas.width) / 2.0

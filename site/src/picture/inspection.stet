@@ -1,7 +1,7 @@
 // Draws the neighbor's magnifying glass, and her pointing hand.
 import browser
 import ../rules/plane { Motion, Point, point }
-import ./drawing { Pen, circle, fill, follow, line, stroke }
+import ./drawing { Pen, circle, fill, follow, line, scaled_about, stroke }
 
 const lens_radius = 30.0
 const magnification = 1.8
@@ -15,10 +15,7 @@ pub fn draw_glass(pen: Pen, at: Point, draw_table: fn()) {
   circle(pen, at, lens_radius)
   fill(pen, "#1f4034")
   pen.clip()
-  pen.translate(at.x, at.y)
-  pen.scale(magnification, magnification)
-  pen.translate(-at.x, -at.y)
-  draw_table()
+  scaled_about(pen, at, magnification, () => draw_table())
   pen.restore()
 
   along = point(-0.71, 0.71)

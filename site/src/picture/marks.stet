@@ -1,15 +1,23 @@
 // Rings the flaws that matter, and says how large they are.
 import browser
-import ../rules/fitting { table_reach }
+import ../rules/frame { Frame }
 import ../rules/plane { Point, point }
-import ./drawing { Pen, circle, fill, stroke }
+import ./drawing { Pen, circle, fill, scaled_about, stroke }
 
 const ring_radius = 7.5
 
 // A flaw that isn't fatal will be next year.
 pub data Mark { at: Point, label: Text, is_fatal: Bool }
 
-pub fn draw_mark(pen: Pen, mark: Mark) {
+// A mark keeps its size on the screen. If its ring is out of sight, its label is left out too,
+// since the end of "10.0 mm" would read as "0.0 mm".
+pub fn draw_mark(pen: Pen, mark: Mark, frame: Frame) {
+  if not frame.shows(mark.at, ring_radius) { return }
+  room = (frame.middle.x + frame.reach - mark.at.x) / frame.scale()
+  scaled_about(pen, mark.at, frame.scale(), () => draw_ring_and_label(pen, mark, room))
+}
+
+fn draw_ring_and_label(pen: Pen, mark: Mark, room_on_right: F64) {
   color = if mark.is_fatal { "#e01b33" } else { "#ffb020" }
   circle(pen, mark.at, ring_radius)
   stroke(pen, "rgb(255 255 255 / 0.9)", 2.0)
@@ -19,7 +27,7 @@ pub fn draw_mark(pen: Pen, mark: Mark) {
   pen.font = "600 5px system-ui, sans-serif"
   width = pen.measure_text(mark.label).width + 4.5
   offset = ring_radius + 1.5 + width / 2.0
-  has_room = mark.at.x + offset + width / 2.0 < table_reach
+  has_room = offset + width / 2.0 < room_on_right
   middle = mark.at + point(if has_room { offset } else { -offset }, 0.0)
   pen.begin_path()
   pen.round_rect(middle.x - width / 2.0, middle.y - 4.0, width, 8.0, 4.0)

@@ -27,9 +27,9 @@ pub fn draw(pen: Pen, scene: Scene, textures: Textures) {
   start_over(pen, frame.reach)
   pen.translate(-frame.middle.x, -frame.middle.y)
   draw_table(pen, scene, textures)
-  if scene.grasp is some(grasp) { draw_grasp(pen, grasp) }
-  if scene.aim is some(aim) { draw_aim(pen, aim) }
-  for mark in scene.marks { draw_mark(pen, mark) }
+  if scene.grasp is some(grasp) { draw_grasp(pen, grasp, frame) }
+  if scene.aim is some(aim) { draw_aim(pen, aim, frame) }
+  for mark in scene.marks { draw_mark(pen, mark, frame) }
   if scene.mouthful is some(bite) { draw_mouthful(pen, bite, textures) }
   if scene.glass is some(at) { draw_glass(pen, at, () => draw_table(pen, scene, textures)) }
   if scene.accused is some(at) { draw_accusation(pen, at) }

@@ -8,7 +8,7 @@ import ./drawing { Pen, circle, fill, follow, outline, oval, stroke }
 import ./textures { Textures }
 
 // The cake is seen from a little in front, so its base is this far down the screen from its top.
-const drop = point(0.0, 9.0)
+pub const drop = point(0.0, 9.0)
 
 const plate_radius = 128.0
 const plate_center = point(0.0, 5.0)
