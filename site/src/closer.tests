@@ -1,7 +1,10 @@
 // Places here are spots on the screen, from -140 to 140 across the picture in either view.
 import json
-import test_tabs { BrowserTab, TestColor, css, open_tab }
-import ./player { aim_strip, color_at, drag, eat_first_strip, gauges, sight_at }
+import test_tabs { BrowserTab, TestColor, css, open_tab, wait }
+import ./player {
+  aim_strip, color_at, drag, eat_first_strip, gauges, get_verdict, ledger, rehearse_first_strip,
+  sight_at,
+}
 import ./rules/game { Game }
 import ./rules/helpers { upright_strip }
 import ./rules/knife { Knife }
@@ -48,8 +51,8 @@ test "a strip that's drawn at the same spot is half as far from the middle" {
 }
 
 test "the same drag moves a piece half as far, and the view holds still" {
-  is_close = each(false, true)
-  tab = if is_close { open_closer() } else { open_tab("/") }
+  is_switched_on = each(false, true)
+  tab = if is_switched_on { open_closer() } else { open_tab("/") }
   eat_first_strip(tab)
   tab.click("Hints")
   before = left_side(tab)
@@ -57,7 +60,7 @@ test "the same drag moves a piece half as far, and the view holds still" {
   expect left_side(tab) == before
   tab.click("Hints")
   expect gauges(tab)
-    == if is_close { ["8.0 mm", "8.7 mm", "4.0 mm"] } else { ["6.0 mm", "7.0 mm", "4.0 mm"] }
+    == if is_switched_on { ["8.0 mm", "8.7 mm", "4.0 mm"] } else { ["6.0 mm", "7.0 mm", "4.0 mm"] }
 }
 
 test "the arrows take the same steps, and switching keeps the measurements and Undo" {
@@ -166,4 +169,82 @@ test "close up, a piece is taken by its top or its side, and not from the bare p
   for i, chunk in saved(tab).cake.chunks {
     expect distance(chunk.hull()[0], game.cake.chunks[i].hull()[0]) < 0.1
   }
+}
+
+// An album picture reaches 114 mm each way, and the cake that passed is 190 mm wide.
+test "a rehearsed cake passes, the album has all of it, and year 2 is centered on the seam" {
+  set_time_limit(2m)
+  tab = open_closer()
+  rehearse_first_strip(tab)
+  drag(tab, (50.0, 0.0), (20.0, 0.0))
+  tab.click("Do it for real")
+  expect gauges(tab) == ["0.0 mm", "3.5 mm", "0.0 mm"] and has_cherry_at(tab, -10.0)
+  get_verdict(tab)
+  expect tab.is_visible("She took it back as whole") and ledger(tab)[0] == "127 g"
+  picture = css(".album canvas")
+  scale = tab.bounding_box(picture).width / 228.0
+  expect [9.0, 24.0, 204.0, 219.0].map(x => tab.color_at(picture, x * scale, 110.0 * scale).a > 200)
+    == [false, true, true, false]
+
+  tab.click("On to year 2")
+
+  // The knife starts on the seam, and would tint the cherry.
+  aim_strip(tab, 100.0, 10)
+  expect is_closer(tab) and has_cherry_at(tab, 0.0)
+}
+
+test "it holds still through a second portion, Undo and putting a rehearsal back" {
+  set_time_limit(2m)
+  tab = open_closer()
+  eat_first_strip(tab)
+  drag(tab, (50.0, 0.0), (20.0, 0.0))
+  aim_strip(tab, 100.0, 5)
+  tab.click("Rehearse")
+  for key in ["right", "right", "ctrl+z"] { tab.press(key) }
+  expect has_cherry_at(tab, -10.0)
+  tab.click("Put it back")
+  expect has_cherry_at(tab, -10.0)
+}
+
+// The flaw is at x = 85, which is outside the close view. Her ring has a radius of 9.
+test "she points to a flaw on the whole table, and the close view is back for the next game" {
+  set_time_limit(2m)
+  tab = open_tab("/")
+  aim_strip(tab, 100.0, 30)
+  tab.click("Closer")
+  tab.click("Eat 68 g")
+  get_verdict(tab)
+  for (x, y) in [(76.0, 0.0), (94.0, 0.0), (85.0, -9.0)] { expect sight_at(tab, x, y) == :cherry }
+  tab.click("Same cake again")
+  expect is_closer(tab) and has_whole_cherry_in_middle(tab)
+}
+
+fn has_whole_cherry_in_middle(tab: BrowserTab) -> Bool {
+  [-19.2, -16.8, 16.8, 19.2].map(x => sight_at(tab, x, 0.0)) == [:cake, :cherry, :cherry, :cake]
+}
+
+test "a new game is centered afresh, wherever it was started" {
+  set_time_limit(2m)
+  tab = open_tab("/")
+  eat_first_strip(tab)
+  drag(tab, (50.0, 0.0), (35.0, 0.0))
+  tab.click("Closer")
+  if each(false, true) {
+    tab.click("New cake")
+    tab.click("Give it up")
+  } else {
+    tab.store(:local, "game", json.encode(Game(10)))
+  }
+
+  expect has_whole_cherry_in_middle(tab)
+}
+
+test "another tab's switch is followed here, on the cake as it lies" {
+  set_time_limit(2m)
+  tab = open_tab("/")
+  eat_first_strip(tab)
+  drag(tab, (50.0, 0.0), (35.0, 0.0))
+  open_tab("/").click("Closer")
+  wait(100ms)
+  expect is_closer(tab) and has_cherry_at(tab, 0.0)
 }
