@@ -1,7 +1,6 @@
 // The canvas.
 import browser
 import ./aim
-import ./closer
 import ./mend
 import ./picture/guides { Aim, Grasp }
 import ./picture/marks { Mark }
@@ -16,7 +15,7 @@ import ./visit
 const pixels = 1400
 
 live scene = Scene {
-  frame: closer.frame,
+  frame: pointer.frame,
   cake: mend.cake,
   aim: shown_aim(),
   grasp: shown_grasp(),

@@ -2,8 +2,8 @@
 import json
 import test_tabs { BrowserTab, TestColor, css, open_tab, wait }
 import ./player {
-  aim_strip, color_at, drag, eat_first_strip, gauges, get_verdict, ledger, rehearse_first_strip,
-  sight_at,
+  aim_strip, color_at, drag, eat_first_strip, gauges, get_verdict, ledger, point_at, rehearsals,
+  rehearse_first_strip, sight_at,
 }
 import ./rules/game { Game }
 import ./rules/helpers { upright_strip }
@@ -247,4 +247,74 @@ test "another tab's switch is followed here, on the cake as it lies" {
   open_tab("/").click("Closer")
   wait(100ms)
   expect is_closer(tab) and has_cherry_at(tab, 0.0)
+}
+
+test "C switches views once for each press, and not during a drag" {
+  tab = open_tab("/")
+  tab.press("ctrl+c")
+  expect not is_closer(tab)
+  tab.key_down("c")
+  for _ in 0..2 {
+    tab.key_repeat("c")
+    expect is_closer(tab)
+  }
+
+  tab.key_up("c")
+  point_at(tab, 70.0, -60.0)
+  tab.pointer_down()
+  point_at(tab, 70.0, 60.0)
+  tab.press("c")
+  tab.pointer_up()
+  expect is_closer(tab) and tab.is_enabled("Eat 119 g")
+  tab.press("c")
+  expect not is_closer(tab)
+}
+
+// The icing's outer ring is 91 mm from the middle of the whole table.
+test "a switch in the middle of a drag moves nothing, and shows when the drag is over" {
+  set_time_limit(2m)
+  tab = open_tab("/")
+  eat_first_strip(tab)
+  point_at(tab, 50.0, 0.0)
+  tab.pointer_down()
+  point_at(tab, 48.0, 0.0)
+  if each(false, true) {
+    tab.press_in("Closer", "enter")
+  } else {
+    tab.store(:local, "closer", "true")
+  }
+
+  expect sight_at(tab, -91.0, 0.0) == :pale and gauges(tab)[0] == "8.0 mm"
+  point_at(tab, 46.0, 0.0)
+  tab.pointer_up()
+  expect gauges(tab) == ["6.0 mm", "7.0 mm", "4.0 mm"]
+  expect is_closer(tab) and sight_at(tab, -91.0, 0.0) == :cake
+}
+
+// What's saved, and what the page says about it.
+fn standing(tab: BrowserTab) -> List<Text> {
+  [tab.stored(:local, "game") else "", "{tab.is_enabled("Undo")}"]
+    + gauges(tab)
+    + ledger(tab)
+    + rehearsals(tab)
+}
+
+test "switching changes neither a rehearsal nor the real pushes behind it" {
+  set_time_limit(2m)
+  tab = open_tab("/")
+  eat_first_strip(tab)
+  tab.press("left")
+  aim_strip(tab, -50.0, 6)
+  tab.press("r")
+  for key in ["right", "e", "ctrl+z"] {
+    tab.press(key)
+    before = standing(tab)
+    tab.press("c")
+    expect standing(tab) == before
+  }
+
+  tab.press("b")
+  expect is_closer(tab) and tab.is_enabled("Eat 67 g") and gauges(tab)[0] == "9.0 mm"
+  tab.press("ctrl+z")
+  expect gauges(tab)[0] == "10.0 mm"
 }

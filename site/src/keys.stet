@@ -1,6 +1,7 @@
 // The keyboard. The same keys move the knife or the chosen chunk, whichever is in hand.
 import widgets/shortcuts { Command, Keys }
 import ./aim
+import ./closer
 import ./mend
 import ./play
 import ./pointer
@@ -24,6 +25,7 @@ pub table Order | keys: Keys | label: Str {
   rehearse      | "r"        | "Rehearse"
   do_for_real   | "f"        | "Do it for real"
   put_back      | "b"        | "Put it back"
+  closer        | "c"        | "Closer, or the whole table"
 }
 
 pub live commands = Order.all.map(id => Command { id, label: id.label, keys: id.keys })
@@ -37,7 +39,10 @@ pub fn press(event: KeyEvent) {
   if play.game.stage != :carving { return }
   if event.key == "Escape" { pointer.cancel() }
   offered = if pointer.is_dragging { @commands_in_drag } else { @commands }
-  if @listener.press(event, offered) is some(order) { run(order) }
+  order = @listener.press(event, offered) else return
+
+  // A key that's held down mustn't make the picture flicker.
+  if order != :closer or not event.repeat { run(order) }
 }
 
 fn run(order: Order) {
@@ -58,6 +63,7 @@ fn run(order: Order) {
     :rehearse => aim.rehearse()
     :do_for_real => rehearsal.do_for_real()
     :put_back => rehearsal.put_back()
+    :closer => closer.toggle()
   }
 }
 

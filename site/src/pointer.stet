@@ -5,6 +5,7 @@ import ./mend
 import ./picture/guides { handle_radius }
 import ./picture/still_life { drop }
 import ./play
+import ./rules/frame { Frame }
 import ./rules/knife { Knife }
 import ./rules/plane { Point, Segment, angle_between, distance, point, slide, turn_about }
 
@@ -15,12 +16,16 @@ const slack = 12.0
 type Hold = new_stroke | knife_from | knife_to | whole_knife | chunk | turn_handle
 
 // `knife` is as it was at the press, so that an interrupted drag can put it back.
-data Drag { pointer: Int, hold: Hold, start: Point, knife: Knife }
+data Drag { pointer: Int, hold: Hold, start: Point, knife: Knife, frame: Frame }
 
 var drag: Drag? = none
 var hover: Hold? = none
 
 pub live is_dragging = @drag is not none
+
+// What the picture shows. A second finger or another tab can switch views in the middle of a drag,
+// which has to wait, or whatever is held would jump.
+pub live frame = @drag?.frame else closer.frame
 
 table cursor_for(hold: Hold?, is_dragging: Bool) -> Literal {
   none              | _     => "default"
@@ -39,7 +44,7 @@ task end_stale_drag {
 }
 
 fn position(event: PointerEvent) -> Point {
-  closer.frame.place_at(point(event.x / event.width, event.y / event.height))
+  @frame.place_at(point(event.x / event.width, event.y / event.height))
 }
 
 fn hold_at(at: Point) -> Hold? {
@@ -50,13 +55,12 @@ fn hold_at(at: Point) -> Hold? {
 }
 
 fn is_on_handle(at: Point, handle: Point) -> Bool {
-  frame = closer.frame
-  frame.shows(handle, handle_radius) and distance(at, handle) < slack * frame.scale()
+  @frame.shows(handle, handle_radius) and distance(at, handle) < slack * @frame.scale()
 }
 
 // Close up, the slack doesn't reach the foot of a chunk's side, so that's looked for too.
 fn chunk_at(at: Point) -> Int? {
-  mend.cake.chunk_near(at, slack * closer.frame.scale())
+  mend.cake.chunk_near(at, slack * @frame.scale())
     else mend.cake.chunk_near(at - drop, slack - drop.y)
 }
 
@@ -65,7 +69,7 @@ fn hold_on_knife(at: Point) -> Hold {
   if is_on_handle(at, knife.to) { return :knife_to }
   if is_on_handle(at, knife.from) { return :knife_from }
   off_line = Segment { from: knife.from, to: knife.to }.distance_to(at)
-  band = max(F64(knife.width), slack * closer.frame.scale())
+  band = max(F64(knife.width), slack * @frame.scale())
   if off_line < band / 2.0 { :whole_knife } else { :new_stroke }
 }
 
@@ -74,7 +78,7 @@ pub fn press(event: PointerEvent) {
   start = position(event)
   hold = hold_at(start) else return
   if hold == :chunk { mend.choose(chunk_at(start) else return) }
-  @drag = Drag { pointer: event.id, hold, start, knife: aim.knife }
+  @drag = Drag { pointer: event.id, hold, start, knife: aim.knife, frame: @frame }
 }
 
 pub fn move(event: PointerEvent) {
