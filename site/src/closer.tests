@@ -5,10 +5,11 @@ import ./player {
   aim_strip, color_at, drag, eat_first_strip, gauges, get_verdict, ledger, point_at, rehearsals,
   rehearse_first_strip, sight_at,
 }
+import ./rules/champion
 import ./rules/game { Game }
 import ./rules/helpers { upright_strip }
 import ./rules/knife { Knife }
-import ./rules/plane { distance, point, slide }
+import ./rules/plane { Segment, distance, point, slide }
 
 with test_tabs
 
@@ -317,4 +318,36 @@ test "switching changes neither a rehearsal nor the real pushes behind it" {
   expect is_closer(tab) and tab.is_enabled("Eat 67 g") and gauges(tab)[0] == "9.0 mm"
   tab.press("ctrl+z")
   expect gauges(tab)[0] == "10.0 mm"
+}
+
+// Year 13 of the champion's game, with the small cake pushed against the table's right-hand edge.
+fn at_the_edge() -> Game {
+  var game = champion.mended_in(13)
+  for _ in 0..30 {
+    for index in 0..game.cake.chunks.size { game.push(index, slide(point(5.0, 0.0)), :key) }
+  }
+
+  game
+}
+
+// The picture is 140 mm across, so a spot's distance from its middle is twice the real one.
+test "close up, a cut is on the line that was drawn, even from beyond the table's edge" {
+  set_time_limit(2m)
+  (from, to) = each(((136.0, -100.0), (-60.0, 50.0)), ((-90.0, -20.0), (138.0, 110.0)))
+  game = at_the_edge()
+  center = game.cake.center()
+  expect center.x + 136.0 / 2.0 > 150.0
+  tab = open_closer()
+  tab.store(:local, "game", json.encode(game))
+  tab.click("Strip")
+  tab.type("Width", "18")
+  drag(tab, from, to)
+  tab.click("Rehearse")
+  knife = (saved(tab).rehearsal else panic("it wasn't rehearsed")).knife
+  drawn = Segment {
+    from: center + point(from.0, from.1) / 2.0,
+    to: center + point(to.0, to.1) / 2.0,
+  }
+
+  expect drawn.distance_to(knife.from) < 0.2 and drawn.distance_to(knife.to) < 0.2
 }

@@ -5,7 +5,8 @@ import ./mend
 import ./picture/guides { handle_radius }
 import ./picture/still_life { drop }
 import ./play
-import ./rules/frame { Frame }
+import ./rules/fitting { part_within_reach }
+import ./rules/frame { Frame, whole_table }
 import ./rules/knife { Knife }
 import ./rules/plane { Point, Segment, angle_between, distance, point, slide, turn_about }
 
@@ -92,7 +93,7 @@ pub fn move(event: PointerEvent) {
 fn follow(drag: Drag, at: Point) {
   (from, to, shift) = (drag.knife.from, drag.knife.to, at - drag.start)
   match drag.hold {
-    :new_stroke => aim.place(drag.start, at)
+    :new_stroke => draw_stroke(Segment { from: drag.start, to: at })
     :knife_from => aim.place(from + shift, to)
     :knife_to => aim.place(from, to + shift)
     :whole_knife => aim.carry(drag.knife, shift)
@@ -101,6 +102,13 @@ fn follow(drag: Drag, at: Point) {
       mend.hold(turn_about(mend.pivot, angle_between(drag.start - mend.pivot, at - mend.pivot)))
     }
   }
+}
+
+// The close view can reach far past the table's edge. Pulling a handle straight back from there
+// would swing the knife off the line that was drawn.
+fn draw_stroke(drawn: Segment) {
+  stroke = if @frame == whole_table { drawn } else { part_within_reach(drawn) else return }
+  aim.place(stroke.from, stroke.to)
 }
 
 pub fn release(event: PointerEvent) {
