@@ -67,6 +67,9 @@ h1 em { color: var(--gold) }
   background: rgb(120 170 220 / 0.2);
 }
 
+/* A rehearsal's frame goes outside the close view, since it wouldn't show against the plate. */
+#board.close { border-radius: 14px; outline-offset: 0 }
+
 .controls {
   grid-area: controls;
   align-self: center;

@@ -17,7 +17,13 @@ import ./visit
 
 // No handler, action or task changes the saved game but by a move of the rules. Each of the other
 // four is a line or two that saves a slot of its own.
-claim never uses Storage.set except [play.make, best.offer, readings.show, sounds.toggle, closer.toggle]
+claim never uses Storage.set except [
+  play.make,
+  best.offer,
+  readings.show,
+  sounds.toggle,
+  closer.toggle,
+]
 
 view Page() {
   <main class="game light" on.keydown={keys.press(event)}>

@@ -57,6 +57,27 @@ test "a phone shows the cake, the measurements, the year and the score together"
   expect_all_in_view(tab)
 }
 
+test "a phone's first screen has Closer too, which is still on after a reload" {
+  set_time_limit(2m)
+  tab = open_blank_tab()
+  if each(false, true) { tab.add_touch_screen() }
+  tab.resize(390, 800)
+  tab.visit("/")
+  tab.click("Closer")
+  for is_rehearsing in [false, true] {
+    if is_rehearsing { tab.press("r") }
+    tab.reload()
+    expect tab.attribute("Closer", "aria-pressed") == "true"
+    expect (tab.count(css(".rehearsal")) == 1) == is_rehearsing
+    expect_all_in_view(tab)
+    expect is_on_phone_screen(tab, ".closer")
+  }
+
+  tab.store(:local, "game", json.encode(champion.mended_in(12)))
+  expect_all_in_view(tab)
+  expect is_on_phone_screen(tab, ".closer")
+}
+
 test "random clicking and reloading breaks nothing" {
   set_time_limit(2m)
   tab = open_tab("/")

@@ -9,6 +9,7 @@ import ./picture/textures { Textures }
 import ./play
 import ./pointer
 import ./readings { in_millimeters, risk_of }
+import ./rules/frame { whole_table }
 import ./visit
 
 // The canvas has enough pixels for a dense screen, and CSS scales it down to fit.
@@ -68,6 +69,7 @@ pub view Board() {
     role="img"
     aria-label="The {if play.game.is_rehearsing() { "rehearsed " } else { "" }}cake on its plate"
     class.rehearsed={play.game.is_rehearsing()}
+    class.close={pointer.frame != whole_table}
     style.cursor={pointer.cursor}
     on.pointerdown={pointer.press(event)}
     on.pointermove={pointer.move(event)}

@@ -67,6 +67,13 @@ view Help(on.close) {
       "lie, and " <b>"Put it back"</b> " restores the cake and the knife. You have "
       "{rehearsals_a_year} rehearsals a year. Starting one spends it, and unused ones don't carry over."
     </p>
+    <h3>"A closer look"</h3>
+    <p>
+      <b>"Closer"</b>
+      " shows the middle of the cake at twice the size, so a drag goes half as far. Switch it off "
+      "and on to center it again. If a handle or the gold knob is out of sight, draw a new line, or "
+      "use the Turn buttons or the keys."
+    </p>
     <h3>"What Mrs. Pruitt measures"</h3>
     <ul>
       <li><b>"Notches: "</b> "a gap, a dent in the outline, or a cut side left bare."</li>

@@ -9,6 +9,7 @@ test "the help states the limits, and keys don't reach the cake behind it" {
   expect tab.has_text(role(:dialog), "at least 40 g, and you have room for 200 g a year")
   expect tab.has_text(role(:dialog), "6.0 mm at first, and 0.5 mm less each year, down to 2.0 mm")
   expect tab.has_text(role(:dialog), "You have 3 rehearsals a year")
+  expect tab.has_text(role(:dialog), "Closer shows the middle of the cake at twice the size")
   tab.press("]")
   tab.click("Got it")
   expect tab.count(css("dialog")) == 0 and tab.is_visible("10 mm")
