@@ -54,7 +54,7 @@ The brief left these open.
 - A handle or a knob that's outside the picture can't be taken hold of. A flaw that's outside it still counts in the measurements, though you can't see its ring.
 - Switching moves no piece, and changes no weight, measurement, rehearsal or Undo. C does nothing during a drag. If the button or another tab switches then, the picture changes when the drag is over.
 - **Her inspection and her verdict always show the whole table,** since she has to point at a flaw that you can see. The button is among the tools, and comes back with them, still on.
-- With the cake near the table's edge, the view reaches past that edge. Pieces and handles still stop there, so a new line is the part of your drag that's over the table.
+- With the cake near the table's edge, the view reaches past that edge. Pieces and handles still stop there, so a new line is the part of your drag where a handle can go, which is up to 132 mm from the plate's middle each way.
 - It's off for a new player, and the choice is saved. The album's pictures don't change.
 
 On a phone of 390 by 800, the cake, the three measurements, the year and the score show together without scrolling, and so does Closer while you cut, mend or rehearse.
@@ -73,9 +73,10 @@ The claims are in site/src/rules, and are about calls that return.
 - **Undo only moves pieces.** It's accepted just while the cake is being mended, and only if it leaves the same pieces in the same chunks. That they go back to where they last were is only tested.
 - **The album gains exactly the cake that passed,** and never loses or changes one. Drawing it is only tested.
 - **A portion is eaten exactly when it's allowed:** before the cake is handed back, outside a rehearsal, and from 40 g to what's left of the year's 200. The cake is never all gone. Which pieces the knife takes is only tested.
+- **The close view is 140 mm across,** about the middle that it's given, and the whole table is 280. That's proved of the step from a spot in the picture to a place on the table. Finding the cake's middle, drawing the picture to match, and what a press takes hold of are only tested.
 - Passing adds the year's helping to the score, and being caught adds nothing. Until a new game, nothing eaten comes back, the score never falls, and being caught is final. Any method that's added to Game has to keep that too.
 
-**The page changes the saved game only by those rules.** By a claim in site/src/app.stet, the compiler refuses any write to storage except through four short functions. `play.make` applies a move to the newest saved game, and the other three save the best score, Hints and Sound. A move is refused unless that's the game that the tab says it was showing, so a tab that has missed another's change only catches up. What those four functions do, and which move a control asks for, is only tested.
+**The page changes the saved game only by those rules.** By a claim in site/src/app.stet, the compiler refuses any write to storage except through five short functions. `play.make` applies a move to the newest saved game, and the other four save the best score, Hints, Sound and Closer. A move is refused unless that's the game that the tab says it was showing, so a tab that has missed another's change only catches up. The function that switches views is proved to make no move. What else those five functions do, and which move a control asks for, is only tested.
 
 ## What's checked as it runs
 
@@ -93,6 +94,7 @@ A saved game is checked as it's read. If its weights don't add up, its helping o
 - That the game can be won: a test replays a 14-year game.
 - That her verdict is the one that the hints gave, even if the cake is handed back in the middle of a drag.
 - That putting a rehearsal back returns the knife and keeps the real pushes for Undo, and that a double click only starts or ends one.
+- That the close view holds still, is centered afresh when it should be, and keeps words and handles their size. That a switch leaves the measurements, Undo and a drag alone, and that she points to a flaw that's outside the view.
 - That a phone's first screen has all that it should, with a mouse or a touch screen.
 - The page: its figures, some of the canvas's pixels, dragging, touch, keys, Undo, saving, and a second tab, including one that has missed a change.
 
@@ -100,8 +102,8 @@ How it looks was checked by eye. The sounds run in the tests, but nobody has lis
 
 ## The code
 
-- site/src/rules has the geometry, the cake, the inspection, the game and its moves, with no vars or views.
+- site/src/rules has the geometry, the cake, the inspection, the game and its moves, and the picture's frame, with no vars or views.
 - site/src/picture draws on the canvas.
-- site/src has the state (play, best, aim, mend, rehearsal, visit, readings), the input (pointer, keys) and the views.
+- site/src has the state (play, best, aim, mend, rehearsal, visit, readings, closer), the input (pointer, keys) and the views.
 
-It uses Stet's look, icons, dialog, shortcuts, storage and undo. It leaves out extra/gestures, which pans and zooms a whole picture and can't turn anything, and extra/data_table, since the ledger is four fixed figures and the album is a row of pictures.
+It uses Stet's look, icons, dialog, shortcuts, storage and undo. It leaves out extra/gestures, which pans and zooms a whole picture and can't turn anything; extra/zoomable, which takes drags and the arrows for panning and would enlarge the words too; and extra/data_table, since the ledger is four fixed figures and the album is a row of pictures.

@@ -18,6 +18,9 @@ pub live frame = if @is_close { close_on(@middle) } else { whole_table }
 fn center() { @middle = mend.cake.center() }
 
 pub fn toggle() {
+  // Switching makes no move, and app.stet claims that nothing else changes the game.
+  claim play.make never called
+
   center()
   @setting.set(not @is_on)
 }

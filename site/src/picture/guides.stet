@@ -24,7 +24,12 @@ pub fn draw_aim(pen: Pen, aim: Aim, frame: Frame) {
   pen.clip()
   (left, right) = aim.knife.blades()
   draw_blade(pen, left, 300.0, frame.scale())
-  draw_blade(pen, right.flipped(), if aim.knife.shape == :wedge { 0.0 } else { 300.0 }, frame.scale())
+  draw_blade(
+    pen,
+    right.flipped(),
+    if aim.knife.shape == :wedge { 0.0 } else { 300.0 },
+    frame.scale(),
+  )
   pen.restore()
 
   for at in [aim.knife.from, aim.knife.to] {

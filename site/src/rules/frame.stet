@@ -19,3 +19,17 @@ pub fn Frame.scale(self) -> F64 { @reach / table_reach }
 pub fn Frame.shows(self, at: Point, radius: F64) -> Bool {
   (at - @middle).max_abs_component() < @reach + radius * @scale()
 }
+
+// The close view is 140 mm across and centered where it was asked to be, and the whole table
+// is 280.
+pub proof fn has_its_size(middle: Point, spot: Point) {
+  require middle.x.abs() <= 140.0, middle.y.abs() <= 140.0
+  require 0.0 <= spot.x <= 1.0, 0.0 <= spot.y <= 1.0
+
+  claim is_near(close_on(middle).place_at(spot), middle + (spot - 0.5) * 140.0)
+  claim is_near(whole_table.place_at(spot), (spot - 0.5) * 280.0)
+}
+
+spec fn is_near(a: Point, b: Point) -> Bool {
+  (a.x - b.x).abs() <= 1e-9 and (a.y - b.y).abs() <= 1e-9
+}
