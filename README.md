@@ -61,22 +61,26 @@ On a phone of 390 by 800, the cake, the three measurements, the year and the sco
 
 ## What's proved
 
-The claims are in site/src/rules, and are about calls that return.
+These are proved of the rules in site/src/rules, for any move that finishes without a panic. They hold within one game, since starting over clears the cake, the score and the album. That each control applies the right rule, and that the page shows the result, is only tested.
 
-- **The weights add up.** The pieces on the plate and what's been eaten are whole grams, and always total 2,000. So do the score, this year's helping and the pieces.
-- **She objects only beyond the tolerance.** A cake that's handed back passes exactly when no flaw that was measured on it is over that year's tolerance, whose figures are those above. Otherwise she names the largest of those flaws, which has a place. Finding and measuring the flaws is only tested.
-- **Each year starts with exactly the pieces left the year before,** with the same shapes, places and weights, as one chunk. Handing the cake back doesn't change it, and nothing can until the next year starts, short of a new game.
-- **A rehearsal changes nothing real until it's done for real.** Short of a new game, no other move in one changes the real cake, the score or the album, and the cake can't be handed back. Putting it back leaves exactly the pieces, places and weights that you had.
-- **Doing it for real gives exactly the rehearsed cake,** which can then be handed back at the same tolerance. That the page shows and measures that cake, even in the middle of a drag, is only tested.
-- **A year has three rehearsals and 200 g.** One starts exactly when the portion could be eaten, none is under way and one is left. That costs one, and only a new year or a new game brings the count back, to three. Another portion is lifted out exactly when it's at least 40 g, and fits in the 200 with all that's been eaten and lifted out that year.
-- **A push moves one chunk.** All of its pieces go by the same motion and keep their weights and their shapes as baked, and the other chunks stay where they lie. That the motion doesn't stretch a piece is proved for joining two turns, and only tested from the player's hand to the plate.
-- **Undo only moves pieces.** It's accepted just while the cake is being mended, and only if it leaves the same pieces in the same chunks. That they go back to where they last were is only tested.
-- **The album gains exactly the cake that passed,** and never loses or changes one. Drawing it is only tested.
+- **The weights add up.** The pieces on the plate and what's been eaten are whole grams, and always total 2,000. So do the score, this year's helping and the pieces. That a piece's weight fits its size is only tested.
+- **She objects only beyond the tolerance.** A cake that's handed back passes exactly when no flaw that was measured on it is over that year's tolerance, as given above. Otherwise she names the largest. Finding the flaws, measuring them and pointing to the right place are only tested.
+- **Each year starts with exactly the pieces left the year before,** with the same shapes, places and weights, stuck together. Handing the cake back doesn't change it, and nothing can until the next year starts.
+- **A rehearsal changes nothing real until it's done for real.** No other move in one changes the real cake, the score or the album, and the cake can't be handed back. Putting it back leaves exactly the pieces, places and weights that you had.
+- **Doing it for real gives exactly the rehearsed cake,** which can then be handed back at the same tolerance.
+- **A year has three rehearsals and 200 g.** One starts exactly when the portion could be eaten, none is under way and one is left. That spends one, and only a new year brings the count back to three. Another portion is lifted out exactly when it's at least 40 g, and fits in the 200 with all that's been eaten and lifted out that year.
+- **A push moves just one chunk,** which is a group of pieces that are stuck together. The other chunks stay where they lie, and no piece gains or loses any cake. That the chunk goes where you push it, with its pieces still together and unstretched, is only tested.
+- **Undo only moves pieces.** It works only while the cake is being mended, and leaves the same pieces in the same chunks. That they go back to where they last were is only tested.
+- **The album gains exactly the cake that passed,** and never loses or changes one.
 - **A portion is eaten exactly when it's allowed:** before the cake is handed back, outside a rehearsal, and from 40 g to what's left of the year's 200. The cake is never all gone. Which pieces the knife takes is only tested.
-- **The close view is 140 mm across,** about the middle that it's given, and the whole table is 280. That's proved of the step from a spot in the picture to a place on the table. Finding the cake's middle, drawing the picture to match, and what a press takes hold of are only tested.
-- Passing adds the year's helping to the score, and being caught adds nothing. Until a new game, nothing eaten comes back, the score never falls, and being caught is final. Any method that's added to Game has to keep that too.
+- **The close view is 140 mm across, and the whole table is 280.** Only the arithmetic from a spot in the picture to a place on the table is proved. Which view is in use, centering it on the cake, and what a press cuts or takes hold of are only tested.
+- **Passing adds the year's helping to the score,** and being caught adds nothing. Nothing eaten comes back, the score never falls, and being caught is final.
 
-**The page changes the saved game only by those rules.** By a claim in site/src/app.stet, the compiler refuses any write to storage except through five short functions. `play.make` applies a move to the newest saved game, and the other four save the best score, Hints, Sound and Closer. A move is refused unless that's the game that the tab says it was showing, so a tab that has missed another's change only catches up. The function that switches views is proved to make no move. What else those five functions do, and which move a control asks for, is only tested.
+Of the page itself, this much is proved:
+
+- **Only five short functions save anything:** one each for the game, the best score, Hints, Sound and Closer. That each saves only its own part, and the game only by the rules above, is only tested.
+- **A move is refused if it was meant for a different game than the one it's applied to.** That's how a tab that has missed another's change only catches up. That the page compares the game on screen with the newest saved one is only tested.
+- **Switching views makes no move in the game.** That it leaves the measurements and Undo alone is only tested.
 
 ## What's checked as it runs
 
