@@ -32,3 +32,27 @@ README.md names these gaps. I tried each.
 - **Of two moves that two tabs make at once, one is dropped,** as it was in four tries of four. The tabs then agreed, and one player is unlikely to do this.
 
 I left the slanted seam, the stray tip of icing and the old seam beside a flaw, which are settled as rules.
+
+## 2027-01-09, at fcb98ac
+
+I looked where the review above didn't. Through the rules, a search played 67 games on many recipes, for up to 34 years, and I measured the icing of their 13,759 cakes by pairing its ends in my own way, and looked for holes in the 1,816 that would pass. I looked at pictures of twelve cakes on which we differed widely. She missed no hole, and the six that she passed against my measure seemed fair. On the built page in Chromium, I tried emulated touch drags on phones and tablets, two fingers, keys behind dialogs, a held Enter, a double click with reduced motion, a year 33 save of 860 KB, a win and its best score, and a killed browser. I didn't measure cherries independently, or try a real device or other browsers.
+
+Places are as above, and each case starts on a new player's cake.
+
+### Bugs
+
+1. **Where two seams cross, she can catch you for a break of "30+ mm" in icing that's joined.** That ends the game, and with Hints off nothing warns of it.
+   - **Input:** press the left arrow 5 times and `[` 6 times, and eat (51 g). Press left 4 times, hand it back, and go on to year 2. Draw a 5 mm strip from (-60, 51) to (60, 51), and eat it (53 g). Press down 5 times and right twice, and hand it back.
+   - **Right answer:** it passes. At the place that she rings, (-7, 53.5), the line's two ends are 0.1 mm apart, and it runs on unbroken under her own glass. Every flaw elsewhere is within that year's 5.5 mm. SPEC.md says that she "objects only to a visible flaw beyond the stated tolerance". This is no stray tip or slanted seam, and README.md's rule on old seams only lets a flaw count for less.
+   - **What it did:** the last 1 mm press took Icing from 4.5 mm to 30+ mm. Then: "Caught in year 2. She's pointing at a break in the icing that measures 30+ mm."
+   - **Another:** eat an upright 10 mm strip at x = 22, close it with 10 lefts, and pass. Eat a level 5 mm strip at y = 37, and press down 5 times and left once. Icing goes from 3.4 mm to 30+ mm, for ends that are 0.5 mm apart. The search also met it unprompted, as 28.2 mm on an unbroken line in year 5 of recipe 3084.
+2. **On an upright touch tablet, the picture jumps up and down during a drag, and throws the piece about 24 mm off the finger's path,** in either view.
+   - **Input:** at 820 by 1180 with a touch screen, eat the starting strip. Put a finger on (50, 0), and slide it straight left by 10 mm, in ten even moves.
+   - **Right answer:** the gap closes, and the hints read 0.0, 3.5 and 0.0 mm, as they do on a phone or with a mouse. The ticket says that the pieces follow the pointer, and that the close view holds still while you mend.
+   - **What it did:** the picture jumped 34 pixels at each move, and the piece ended 23.5 mm lower than it began. The hints read 23.5, 27.1 and 4.0 mm, and handed back, it was caught. With Closer on, it ended 11.8 mm lower. Where it ends depends on the last move: drags of 10, 20 and 30 moves went wrong, and those of 5, 9 and 15 closed the gap.
+   - **Where:** also at 768 by 1024, 800 by 1280, 810 by 1080 and 834 by 1194. It didn't happen with touch at 1024 wide or more. Readings of 10 mm and over took two lines on those screens, so it may differ with other fonts.
+
+### For the owner to decide
+
+- **On a short screen, she points out of sight.** At 667 by 375, reaching "Hand it back" scrolls the whole picture off the screen, and it stays off through her inspection and verdict. At 390 by 664, the top quarter is off. You can scroll back up. Should handing it back bring the cake into view?
+- **A killed browser can give back a bite and a rehearsal,** as README.md says. Killed half a second after "Do it for real", it reopened with a whole cake and three rehearsals, without a word. Killed after 8 seconds, it kept both. Is that acceptable?
