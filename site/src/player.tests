@@ -81,5 +81,16 @@ pub fn aim_strip(tab: BrowserTab, x: F64, width: Int) {
   drag(tab, (x, -60.0), (x, 60.0))
 }
 
+// The same, for a level strip.
+pub fn aim_level_strip(tab: BrowserTab, y: F64, width: Int) {
+  tab.click("Strip")
+  tab.type("Width", "{width}")
+  drag(tab, (-60.0, y), (60.0, y))
+}
+
+pub fn press_times(tab: BrowserTab, key: Str, times: Int) {
+  for _ in 0..times { tab.press(key) }
+}
+
 // What's lifted out, if a rehearsal is under way, and then how many are left.
 pub fn rehearsals(tab: BrowserTab) -> List<Text> { tab.texts(css(".lifted, .rehearsals-left")) }

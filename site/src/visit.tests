@@ -1,7 +1,8 @@
 import json
-import test_tabs { css, open_tab, wait }
+import test_tabs { BrowserTab, css, open_tab, wait }
 import ./player {
-  color_at, drag, eat_first_strip, gauges, get_verdict, ledger, pass_first_year, point_at, sight_at,
+  aim_level_strip, aim_strip, color_at, drag, eat_first_strip, gauges, get_verdict, ledger,
+  pass_first_year, point_at, press_times, sight_at,
 }
 import ./rules/champion
 import ./rules/helpers { upright_strip }
@@ -112,6 +113,60 @@ test "she names a half cherry, and rings it" {
   get_verdict(tab)
   expect tab.is_visible("She's pointing at a half cherry that measures 9.0 mm.")
   expect sight_at(tab, 9.0, 0.0) == :cherry and sight_at(tab, 5.0, 0.0) == :cake
+}
+
+// The second seam crosses the first at (-7, 53.5), right where the flower's icing does.
+fn with_crossed_seams() -> BrowserTab {
+  tab = open_tab("/")
+  tab.set_reduced_motion(true)
+  press_times(tab, "left", 5)
+  press_times(tab, "[", 6)
+  tab.click("Eat 51 g")
+  press_times(tab, "left", 4)
+  get_verdict(tab)
+  tab.click("On to year 2")
+  aim_level_strip(tab, 51.0, 5)
+  tab.click("Eat 53 g")
+  press_times(tab, "down", 5)
+  tab
+}
+
+test "icing that's joined where two seams cross passes" {
+  set_time_limit(2m)
+  tab = with_crossed_seams()
+  press_times(tab, "right", 2)
+  expect gauges(tab) == ["5.0 mm", "5.5 mm", "4.5 mm"]
+  get_verdict(tab)
+  expect tab.is_visible("She took it back as whole") and ledger(tab)[0] == "104 g"
+}
+
+// The break's ends are at x = 5.3 and 11.8, and she may ring either.
+test "a real break beside two seams that cross is still caught" {
+  set_time_limit(2m)
+  tab = with_crossed_seams()
+  press_times(tab, "right", 3)
+  expect gauges(tab) == ["6.0 mm", "6.5 mm", "4.5 mm"]
+  get_verdict(tab)
+  expect tab.is_visible("She's pointing at a break in the icing that measures 6.5 mm.")
+  expect [5.3, 11.8].any(x => [-9.0, 9.0].all(dx => sight_at(tab, x + dx, 53.5) == :cherry))
+}
+
+test "icing that turns a corner where two seams cross passes" {
+  set_time_limit(2m)
+  tab = open_tab("/")
+  tab.set_reduced_motion(true)
+  aim_strip(tab, 22.0, 10)
+  tab.click("Eat 124 g")
+  press_times(tab, "left", 10)
+  get_verdict(tab)
+  tab.click("On to year 2")
+  aim_level_strip(tab, 37.0, 5)
+  tab.click("Eat 56 g")
+  press_times(tab, "down", 5)
+  tab.press("left")
+  expect gauges(tab) == ["3.0 mm", "4.2 mm", "0.0 mm"]
+  get_verdict(tab)
+  expect tab.is_visible("She took it back as whole") and ledger(tab)[0] == "180 g"
 }
 
 test "another recipe's icing and cherries are drawn where she looks for them" {
