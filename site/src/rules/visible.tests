@@ -11,7 +11,9 @@ import ./knife { Knife }
 import ./neighbor { inspect }
 import ./notches
 import ./piece { Piece, divide, whole_cake }
-import ./plane { Line, Point, Segment, angle_between, origin, point, polar, slide, turn_about }
+import ./plane {
+  Line, Point, Segment, angle_between, distance, origin, point, polar, slide, turn_about,
+}
 import ./polygon
 import ./surveyor { Survey }
 import ./topping { Topping, icing_width }
@@ -179,6 +181,90 @@ test "a break in the icing is no longer than the stretch where none of it shows"
   flaws = breaks.in_icing(pieces, topping)
   at_ends = flaws.filter(flaw => ends.any(end => end.distance_to(flaw.at) < 1e-6))
   expect F64(worst_size(at_ends)) / 10.0 <= bare + 3.0 * dab_spacing
+}
+
+// Eats a strip whose near side passes within 2 mm of the spot, and closes the gap from the far side
+// with a slip of up to 3 mm.
+fn steal_beside(spot: Point, across: Point, edit pieces: List<Piece>, edit rng: Rng) {
+  width = F64(3 + rng.below(8))
+  near = Line { through: spot + polar(7.0 * rng.float(), 2.0 * rng.float()), normal: across }
+  closing = slide(across.perpendicular() * (6.0 * rng.float() - 3.0) - across * width)
+  far_side = divide(pieces, near.advanced(width)).front.map(it => it.moved(closing))
+  pieces = (divide(pieces, near).back + far_side).filter(it => not it.is_crumb())
+}
+
+// Follows a line of icing as it was piped, and gives each stretch of it that's left on one piece,
+// as the places where its dabs now lie.
+fn stretches_left(dabs: [Dab], pieces: [Piece]) -> List<List<Point>> {
+  faces = pieces.map(part => part.cut_edges().map(it => it.line()))
+  var stretches = List<List<Point>>(), previous: Int? = none
+  for dab in dabs {
+    owner = faces.find_where(lines => lines.all(it => it.height_of(dab.at) <= 0.0))
+    if owner is some(index) {
+      if owner != previous { stretches.push([]) }
+      stretches[stretches.size - 1].push(pieces[index].place.apply(dab.at))
+    }
+
+    previous = owner
+  }
+
+  stretches
+}
+
+// This knows nothing of which ends she takes for partners. A stretch that's no longer than it's
+// wide is a stray tip, and a step of over 6 mm is a break in any year.
+test "however seams cross on a line, a break is no larger than the step to where it goes on" (
+  recipe: u8,
+  seed: u32,
+) {
+  set_time_limit(2m)
+  topping = Topping(recipe)
+  var rng = random.new(seed)
+  dabs = dabs_along(topping.loops[min(rng.below(4), 1)])
+  for _ in 0..10 {
+    start = rng.below(dabs.size - 1200)
+    var pieces: List<Piece> = [whole_cake()]
+    for _ in 0..2 + rng.below(2) {
+      steal_beside(dabs[start + 600].at, polar(7.0 * rng.float()), edit pieces, edit rng)
+    }
+
+    flaws = breaks.in_icing(pieces, topping)
+    stretches = stretches_left(dabs[start..start + 1200], pieces)
+    for i in 1..stretches.size {
+      (before, after) = (stretches[i - 1], stretches[i])
+      step = Segment { from: before[before.size - 1], to: after[0] }
+      shortest = dab_spacing * F64(min(before.size, after.size))
+      if shortest <= icing_width or step.length() > 6.0 { continue }
+      at_step =
+        flaws.filter(it => [step.from, step.to].any(end => distance(end, it.at) < dab_spacing))
+      expect F64(worst_size(at_step)) / 10.0 <= step.length() + 3.0 * dab_spacing
+    }
+  }
+}
+
+const square = Topping {
+  loops: [[point(-60.0, -60.0), point(60.0, -60.0), point(60.0, 60.0), point(-60.0, 60.0)]],
+  cherries: [],
+}
+
+// The seam and the cut both cross the square's top, each at up to 45 degrees from upright. All
+// that's beyond the cut is gone, so the line's other end is far away.
+test "however an old seam lies behind it, a line that stops has no partner" (seed: u32) {
+  var rng = random.new(seed)
+  spot = point(0.0, -60.0)
+  for _ in 0..10 {
+    along = polar(pi * F64(rng.below(2)))
+    var pieces: List<Piece> = [whole_cake()]
+    steal_beside(spot, along.rotate(polar(pi / 2.0 * (rng.float() - 0.5))), edit pieces, edit rng)
+    blade = Line {
+      through: spot + along * (6.0 * rng.float()),
+      normal: along.rotate(polar(pi / 2.0 * (rng.float() - 0.5))),
+    }
+
+    left = divide(pieces, blade).back.filter(it => not it.is_crumb())
+    flaws = breaks.in_icing(left, square)
+    expect worst_size(flaws.filter(it => distance(it.at, spot) < 25.0)) == 300
+  }
 }
 
 // The keys move the knife by whole millimeters, which takes it exactly through corners of the
