@@ -29,6 +29,7 @@ The brief left these open.
 - Flaws are measured to a tenth of a millimeter, up to 30 mm.
   - A **notch** is how far the cake is from a ribbon pulled tight around it, or how far a cut face is from the cake in front of it. A bare face counts for no more than its own length.
   - A **break in the icing** is how far a line's cut end is from the nearest end across the cut. An end on the same face or the same piece isn't across it. An end that faces back may lie up to 1 mm behind the cut, or farther if the two were across a cut as baked and have slid past each other.
+  - **Where seams cross,** two ends can meet around a corner, so an end also counts for no more than its distance from one whose line it carries on. They have to be on different pieces, with either across the other's cut, now or as baked, and be piped in the same direction or point opposite ways. But a line that has a nearer such end, piped in the same direction, is carried on by that one.
   - Icing that **meets a seam at a slant** is measured from end to end, along the seam. At 20°, closing a 3 mm strip leaves a break of 8.2 mm, though the line is under 3 mm out of true.
   - A **stray tip of icing** counts like any other end, however small it is. With no partner, that's 30+ mm.
   - The line is 3 mm wide, so a cut that **takes the tip off a bend** may only nick it. Two ends that head toward each other, and aren't on opposite faces, count only for the stretch between them where all of that width was cut away.
@@ -92,6 +93,7 @@ A saved game is checked as it's read. If its weights don't add up, its helping o
   - On generated cakes, a second measurement that shares only basic geometry with hers has to confirm each flaw's kind, place and size. It confirms nothing on a sound rim, an unbroken line or a whole cherry. Both follow the rules above, so it can't show that those are fair.
   - Her largest flaw of each kind is short of the true one by no more than 1 mm for a notch, 0.5 mm for a cherry, or rounding for the icing.
   - With nothing eaten, no flaw is larger than the pieces were moved.
+  - Where two or three seams cross on a line, a break is no larger than the step to where the line goes on, unless it's at a stray tip. A line that stops just beyond an old seam is still a break.
   - Where a cut has shaved a bend in the icing, the break is no longer than the stretch where none of the painted line is left.
   - Some sizes were worked out by hand, and the canvas has the icing and the cherries where she looks for them.
 - That a cut takes what's under the knife, that a piece's weight is within a gram of what its size says, and that pieces never overlap or leave the table.

@@ -13,10 +13,12 @@ const hair = 1e-6
 
 // Where a line of icing runs into a cut face of the piece with this index. Each Line is that face,
 // and goes through the end: one as it lies, and one where it was in the cake as baked. The middle
-// of the line went on to `fades_at` before the last of its width was off the piece.
-data LooseEnd { face: Line, baked_face: Line, piece: Int, fades_at: Point }
+// of the line went on to `fades_at` before the last of its width was off the piece. It was piped
+// either out of the piece here, or into it.
+data LooseEnd { face: Line, baked_face: Line, piece: Int, fades_at: Point, is_piped_out: Bool }
 
 fn LooseEnd.at(self) -> Point { @face.through }
+fn LooseEnd.heading(self) -> Point { @fades_at - @at() }
 
 // The part of the face along which the line tapers away.
 fn LooseEnd.tail(self) -> Segment { Segment { from: @at(), to: @face.nearest_to(@fades_at) } }
@@ -28,11 +30,14 @@ pub fn in_icing(pieces: [Piece], topping: Topping) -> List<Flaw> {
     for index, part in pieces { ends.append(loose_ends(part, index, icing)) }
   }
 
+  steps = ends.map(end => end.step_to_next(ends))
   var flaws = List<Flaw>()
   for end in ends {
     var gap = F64(ruler)
-    for other in ends {
-      if end.could_join(other) { gap = min(gap, distance(end.at(), other.at())) }
+    for i, other in ends {
+      apart = distance(end.at(), other.at())
+      if end.could_join(other) { gap = min(gap, apart) }
+      if apart <= steps[i] + hair and end.could_carry_on(other) { gap = min(gap, apart) }
       if end.shares_nick_with(other) { gap = min(gap, end.tail().gap_to(other.tail())) }
     }
 
@@ -49,6 +54,33 @@ fn LooseEnd.could_join(self, other: LooseEnd) -> Bool {
   is_across(@face, other.face) or (@is_opposite(other) and is_across(@baked_face, other.baked_face))
 }
 
+// Where seams cross, two ends can meet around a corner, and needn't both be across the other's cut.
+// But an end at an old seam behind a break is placed like that too. It runs the same way as the
+// broken end, or its line is carried on by a nearer one, which step_to_next finds.
+fn LooseEnd.could_carry_on(self, other: LooseEnd) -> Bool {
+  @could_meet(other)
+    and (@is_piped_out != other.is_piped_out or @heading().dot(other.heading()) < 0.0)
+}
+
+// How far it is to the nearest end that carries this line on in the direction that it was piped.
+fn LooseEnd.step_to_next(self, ends: [LooseEnd]) -> F64 {
+  var step = F64(ruler)
+  for other in ends {
+    if @is_piped_out != other.is_piped_out and @could_meet(other) {
+      step = min(step, distance(@at(), other.at()))
+    }
+  }
+
+  step
+}
+
+fn LooseEnd.could_meet(self, other: LooseEnd) -> Bool {
+  other.piece != @piece
+    and (is_either_across(@face, other.face) or is_either_across(@baked_face, other.baked_face))
+}
+
+fn is_either_across(a: Line, b: Line) -> Bool { is_across(a, b) or is_across(b, a) }
+
 fn LooseEnd.is_opposite(self, other: LooseEnd) -> Bool {
   @face.normal.dot(other.face.normal) < -0.9
 }
@@ -59,9 +91,7 @@ fn LooseEnd.shares_nick_with(self, other: LooseEnd) -> Bool {
   @heads_toward(other) and other.heads_toward(self) and not @is_opposite(other)
 }
 
-fn LooseEnd.heads_toward(self, other: LooseEnd) -> Bool {
-  (@fades_at - @at()).dot(other.at() - @at()) > 0.0
-}
+fn LooseEnd.heads_toward(self, other: LooseEnd) -> Bool { @heading().dot(other.at() - @at()) > 0.0 }
 
 // Ends on both sides of a closed seam lie on its line, so this looks at the cake behind the other.
 fn is_across(face: Line, other: Line) -> Bool {
@@ -73,11 +103,14 @@ fn loose_ends(part: Piece, index: Int, icing: [Segment]) -> List<LooseEnd> {
   for edge in part.cut_edges() {
     for at in crossings(edge, icing) {
       baked_face = Line { ..edge.line(), through: at }
+      first = icing.find_where(it => it.crossing(edge.line()) == at) else panic("it's on this loop")
+      is_piped_out = edge.line().height_of(icing[first].to) > 0.0
       ends.push(LooseEnd {
         face: part.place.apply_to_line(baked_face),
         baked_face,
         piece: index,
-        fades_at: part.place.apply(fading_point(icing, at, edge.line())),
+        fades_at: part.place.apply(fading_point(icing, first, is_piped_out, edge.line())),
+        is_piped_out,
       })
     }
   }
@@ -92,11 +125,10 @@ fn crossings(edge: Segment, icing: [Segment]) -> List<Point> {
   all.filter(at => all.count(other => distance(at, other) <= hair) == 1)
 }
 
-// Follows a loop of icing out from an end, until all of its width is past the face or it comes
-// back.
-fn fading_point(icing: [Segment], end: Point, face: Line) -> Point {
-  first = icing.find_where(it => it.crossing(face) == end) else panic("the end is on this loop")
-  way = if face.height_of(icing[first].to) > 0.0 { 1 } else { -1 }
+// Follows a loop of icing out from the end on its `first` stretch, until all of its width is past
+// the face or it comes back.
+fn fading_point(icing: [Segment], first: Int, is_piped_out: Bool, face: Line) -> Point {
+  way = if is_piped_out { 1 } else { -1 }
 
   // This faces back, so that a line with exactly none of its width left counts as past it.
   limit = face.advanced(icing_width / 2.0).flipped()

@@ -51,6 +51,18 @@ test "two ends that have slid past each other are still partners" {
   expect at_jog.map(it => it.tenths) == [50, 50]
 }
 
+// One line comes from the right, and ends on an upright cut at (0, 0.5). The other comes from the
+// upper left, and once it's pushed, it ends on a level cut at (0.5, 0).
+test "two ends that meet around a corner are partners, whichever way they were piped" {
+  level = [point(-10.0, 0.5), point(40.0, 0.5), point(40.0, 40.0), point(-10.0, 40.0)]
+  slanted = [point(-69.5, -20.0), point(-39.5, 10.0), point(-90.0, 10.0), point(-90.0, -20.0)]
+  topping = Topping { loops: [level[..], each(slanted[..], slanted.reversed())], cherries: [] }
+  halves = divide(Cake().pieces(), Line { through: point(0.0, 0.0), normal: point(0.0, 1.0) })
+  quarter = divide(halves.front, Line { through: point(0.0, 0.0), normal: point(1.0, 0.0) }).front
+  pieces = quarter + halves.back.map(it => it.moved(slide(point(50.0, 0.0))))
+  expect in_icing(pieces, topping).map(it => it.tenths).sorted() == [7, 7, 300, 300]
+}
+
 // Its corners are square, and the one on the right is at x = 40.
 const diamond = Topping {
   loops: [[point(0.0, -40.0), point(40.0, 0.0), point(0.0, 40.0), point(-40.0, 0.0)]],

@@ -18,8 +18,9 @@ data Side { piece: Int, edge: Segment, outward: Point, is_cut: Bool }
 
 fn Side.height_of(self, at: Point) -> F64 { (at - @edge.from).dot(@outward) }
 
-// `beyond` is where the line went to, for as long as some of its width was on the piece.
-data End { at: Point, side: Side, beyond: Point }
+// `beyond` is where the line went to, for as long as some of its width was on the piece. A stretch
+// was piped from its start to its finish.
+data End { at: Point, side: Side, beyond: Point, is_finish: Bool }
 data Half { chord: Segment, side: Side, thinner_part: F64 }
 
 pub type Survey {
@@ -119,17 +120,32 @@ fn Survey.bareness(self, face: Side, at: Point) -> F64 {
   nearest
 }
 
-// An end is across the cut if the cake a millimeter in from it is. On an opposite face, it's enough
-// that it was before any push.
+// An end is across the cut if the cake a millimeter in from it is. This says whether `other` is
+// across the cut at `end` now, and whether it was before any push.
+fn Survey.across(self, end: End, other: End) -> (Bool, Bool) {
+  if other.side.piece == end.side.piece { return (false, false) }
+  inside = other.at - other.side.outward
+  as_baked = @ways_back[other.side.piece].apply(inside)
+  before_pushes = @ways_back[end.side.piece].inverse().apply(as_baked)
+  (end.side.height_of(inside) > 0.0, end.side.height_of(before_pushes) > 0.0)
+}
+
+// Whether `end` carries on the line that stops at `other`, around a corner or not.
+fn Survey.carries_on(self, end: End, other: End) -> Bool {
+  meeting = @ends.filter(it => [@across(it, other), @across(other, it)].any(way => way.0 or way.1))
+  in_order = meeting.filter(it => it.is_finish != other.is_finish)
+  is_head_on = (end.beyond - end.at).dot(other.beyond - other.at) < 0.0
+  (in_order.has(end) or (meeting.has(end) and is_head_on))
+    and in_order.all(it => distance(it.at, other.at) > distance(end.at, other.at) - hair)
+}
+
+// On an opposite face, it's enough that an end was across the cut before any push.
 fn Survey.break_at(self, end: End) -> F64 {
-  across = @ends.filter(other => {
-    inside = other.at - other.side.outward
-    as_baked = @ways_back[other.side.piece].apply(inside)
-    before_pushes = @ways_back[end.side.piece].inverse().apply(as_baked)
+  partners = @ends.filter(other => {
+    (is_across, was_across) = @across(end, other)
     is_opposite = other.side.outward.dot(end.side.outward) < -0.9
-    other.side.piece != end.side.piece
-      and (end.side.height_of(inside) > 0.0
-        or (is_opposite and end.side.height_of(before_pushes) > 0.0))
+    distance(end.at, other.at) < longest
+      and (is_across or (is_opposite and was_across) or @carries_on(end, other))
   })
 
   in_nick = @ends.filter(other => {
@@ -139,7 +155,7 @@ fn Survey.break_at(self, end: End) -> F64 {
       and (other.beyond - other.at).dot(between) < 0.0
   })
 
-  gaps = across.map(other => distance(end.at, other.at))
+  gaps = partners.map(other => distance(end.at, other.at))
     + in_nick.flat_map(other => end.tail().samples(0.001).map(at => other.tail().distance_to(at)))
   min(gaps.min() else longest, longest)
 }
@@ -190,9 +206,12 @@ fn ends_on(sides: [Side], points: [Point]) -> List<End> {
 
   tips = kept.flat_map(it => [it.from, it.to])
   loose = tips.filter(at => tips.count(other => distance(at, other) < hair) == 1)
-  loose.flat_map(at => sides
-    .filter(it => it.edge.distance_to(at) < hair)
-    .map(side => End { at, side, beyond: other_tip(at, overhanging(side, points)) }))
+  loose.flat_map(at => sides.filter(it => it.edge.distance_to(at) < hair).map(side => End {
+    at,
+    side,
+    beyond: other_tip(at, overhanging(side, points)),
+    is_finish: kept.any(it => it.to == at),
+  }))
 }
 
 // The stretches of a loop that are in front of a side, but by less than half of the line's width.
