@@ -1,6 +1,9 @@
 import json
 import test_tabs { BrowserTab, css, open_blank_tab, open_tab }
-import ./player { aim_strip, get_verdict, pass_first_year }
+import ./player {
+  aim_strip, eat_first_strip, finger_down, finger_move, gauges, get_verdict, open_screen,
+  pass_first_year,
+}
 import ./rules/champion
 
 with test_tabs
@@ -76,6 +79,28 @@ test "a phone's first screen has Closer too, which is still on after a reload" {
   tab.store(:local, "game", json.encode(champion.mended_in(12)))
   expect_all_in_view(tab)
   expect is_on_phone_screen(tab, ".closer")
+}
+
+// Close up, a millimeter is twice as long on the screen.
+test "on an upright tablet, the picture holds still while a finger closes the gap" {
+  set_time_limit(3m)
+  (width, height) = each((820, 1180), (768, 1024))
+  zoom = each(1.0, 2.0)
+  tab = open_screen(width, height)
+  eat_first_strip(tab)
+  if zoom == 2.0 { tab.click("Closer") }
+  picture = tab.bounding_box(css("#board"))
+  for moves in [1, 5, 10, 30] {
+    finger_down(tab, 50.0 * zoom, 0.0)
+    for move in 1..=moves {
+      finger_move(tab, (50.0 - 10.0 * F64(move) / F64(moves)) * zoom, 0.0)
+      expect tab.bounding_box(css("#board")) == picture
+    }
+
+    tab.finger_up()
+    expect gauges(tab) == ["0.0 mm", "3.5 mm", "0.0 mm"]
+    tab.click("Undo")
+  }
 }
 
 test "random clicking and reloading breaks nothing" {

@@ -1,6 +1,14 @@
 // What a player does and sees, in millimeters from the middle of the plate. In the close view, the
 // same numbers are the same spots on the screen.
-import test_tabs { BrowserTab, TestColor, css, wait }
+import test_tabs { BrowserTab, TestColor, css, open_blank_tab, wait }
+
+pub fn open_screen(width: Int, height: Int, is_touch: Bool = true) -> BrowserTab {
+  tab = open_blank_tab()
+  if is_touch { tab.add_touch_screen() }
+  tab.resize(width, height)
+  tab.visit("/")
+  tab
+}
 
 fn to_pixels(tab: BrowserTab, millimeters: F64) -> F64 {
   (millimeters + 140.0) / 280.0 * tab.bounding_box(css("#board")).width
