@@ -1,8 +1,9 @@
 import json
-import test_tabs { BrowserTab, css, open_blank_tab, open_tab }
+import random
+import test_tabs { BrowserTab, css, open_blank_tab, open_tab, wait }
 import ./player {
   aim_strip, eat_first_strip, finger_down, finger_move, gauges, get_verdict, open_screen,
-  pass_first_year,
+  pass_first_year, point_at,
 }
 import ./rules/champion
 
@@ -100,6 +101,58 @@ test "on an upright tablet, the picture holds still while a finger closes the ga
     tab.finger_up()
     expect gauges(tab) == ["0.0 mm", "3.5 mm", "0.0 mm"]
     tab.click("Undo")
+  }
+}
+
+// Drags from (50, 0) through these spots, and takes the drag back. The page's own size has to hold
+// too, since a page that's scrolled to its end moves when it shrinks.
+fn expect_still_through(tab: BrowserTab, spots: [(F64, F64)]) {
+  point_at(tab, 50.0, 0.0)
+  before = tab.bounding_boxes(css(".game, #board"))
+  tab.pointer_down()
+  for (x, y) in spots {
+    point_at(tab, x, y)
+    expect tab.bounding_boxes(css(".game, #board")) == before
+  }
+
+  tab.press("escape")
+  tab.pointer_up()
+}
+
+// Between them, the spots bring up short and long weights, hints and measurements. Each of the
+// three layouts gets some of the sizes.
+test "on a screen of any size, no drag moves the picture" {
+  set_time_limit(3m)
+  is_touch = each(true, false)
+  var rng = random.new(Int(is_touch))
+  tab = open_screen(1280, 800, is_touch)
+  for is_mending in [false, true] {
+    if is_mending { eat_first_strip(tab) }
+    for (narrowest, widest) in [(320, 719), (720, 1099), (1100, 1920)] {
+      for (shortest, tallest) in [(320, 640), (640, 1000), (1000, 1400)] {
+        tab.resize(
+          narrowest + rng.below(widest - narrowest),
+          shortest + rng.below(tallest - shortest),
+        )
+        expect_still_through(tab, [(45.0, 0.0), (40.0, 0.0), (55.0, 12.0), (90.0, 35.0)])
+      }
+    }
+  }
+}
+
+test "neither the wheel nor a key scrolls the picture away during a drag" {
+  key = each(none, "down", "pagedown", "end", "space")
+  tab = open_screen(1280, 400, is_touch: false)
+  for is_dragging in [true, false] {
+    point_at(tab, 50.0, 0.0)
+    before = tab.bounding_box(css("#board"))
+    if is_dragging { tab.pointer_down() }
+    if key is some(name) { tab.press(name) } else { tab.scroll_by(css("#board"), 0.0, 40.0) }
+    wait(500ms)
+
+    // Outside a drag, the arrows move the knife.
+    expect (tab.bounding_box(css("#board")) == before) == (is_dragging or key == "down")
+    if is_dragging { tab.pointer_up() }
   }
 }
 
