@@ -58,6 +58,10 @@ The brief left these open.
 - With the cake near the table's edge, the view reaches past that edge. Pieces and handles still stop there, so a new line is the part of your drag where a handle can go, which is up to 132 mm from the plate's middle each way.
 - It's off for a new player, and the choice is saved. The album's pictures don't change.
 
+### The screen
+
+The picture stays where it is during a drag, at any size of screen. Neither the wheel over it nor a key scrolls the page then.
+
 On a phone of 390 by 800, the cake, the three measurements, the year and the score show together without scrolling, and so does Closer while you cut, mend or rehearse.
 
 ## What's proved
@@ -102,6 +106,7 @@ A saved game is checked as it's read. If its weights don't add up, its helping o
 - That putting a rehearsal back returns the knife and keeps the real pushes for Undo, and that a double click only starts or ends one.
 - That the close view holds still, is centered afresh when it should be, and keeps words and handles their size. That a switch leaves the measurements, Undo and a drag alone, and that she points to a flaw that's outside the view.
 - That a phone's first screen has all that it should, with a mouse or a touch screen.
+- That the picture holds still during a drag, on screens of many sizes.
 - The page: its figures, some of the canvas's pixels, dragging, touch, keys, Undo, saving, and a second tab, including one that has missed a change.
 
 How it looks was checked by eye. The sounds run in the tests, but nobody has listened to them.

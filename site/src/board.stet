@@ -75,5 +75,6 @@ pub view Board() {
     on.pointermove={pointer.move(event)}
     on.pointerup={pointer.release(event)}
     on.pointercancel={pointer.cancel()}
+    on.wheel={if pointer.is_dragging { event.prevent_default() }}
   ></canvas>
 }

@@ -38,11 +38,16 @@ var listener = shortcuts.Listener()
 pub fn press(event: KeyEvent) {
   if play.game.stage != :carving { return }
   if event.key == "Escape" { pointer.cancel() }
+  if pointer.is_dragging and scrolls_page(event.key) { event.prevent_default() }
   offered = if pointer.is_dragging { @commands_in_drag } else { @commands }
   order = @listener.press(event, offered) else return
 
   // A key that's held down mustn't make the picture flicker.
   if order != :closer or not event.repeat { run(order) }
+}
+
+fn scrolls_page(key: Str) -> Bool {
+  key.starts_with("Arrow") or key is "PageUp" | "PageDown" | "Home" | "End" | " "
 }
 
 fn run(order: Order) {

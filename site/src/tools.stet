@@ -8,6 +8,10 @@ import ./readings
 import ./rules/game { smallest_portion }
 import ./rules/knife { Shape, narrowest, widest }
 
+// Each tool's usual hint is also its longest.
+const how_to_aim = "Drag across the cake to aim. Pick a place where both sides of the cut look alike."
+const how_to_push = "Drag a piece to close the gap, and slide it along the seam. Its gold knob turns it."
+
 pub view Tools() {
   <section class="paper tools" aria-label="Tools">
     <div class="toolbar">
@@ -63,7 +67,7 @@ view Cutting() {
     />
     <span>{@width_text}</span>
   </div>
-  <p class="hint">{cutting_hint()}</p>
+  <p class="hint" data-longest={how_to_aim}><span>{cutting_hint()}</span></p>
   <div class="portion">
     if play.game.is_rehearsing() {
       <button class="primary" disabled={aim.refusal is not none} on.click={aim.lift_out()}>
@@ -87,7 +91,7 @@ fn cutting_hint() -> Text {
     _ if has_old_flaw() => "She'll see the old flaw that's ringed in red. Cut so that you eat it."
     _ if aim.knife.shape == :wedge =>
       "Drag from the wedge's tip. It closes best if the tip is at the rim."
-    _ => "Drag across the cake to aim. Pick a place where both sides of the cut look alike."
+    _ => how_to_aim
   }
 }
 
@@ -98,7 +102,7 @@ view Pushing() {
     <button on.click={mend.turn(-1.0)}><Icon name={icons.rotate_ccw}/>"Turn left"</button>
     <button on.click={mend.turn(1.0)}><Icon name={icons.rotate_cw}/>"Turn right"</button>
   </div>
-  <p class="hint">{pushing_hint()}</p>
+  <p class="hint" data-longest={how_to_push}><span>{pushing_hint()}</span></p>
   <button class="undo" disabled={not play.can_undo} on.click={play.undo_push()}>
     <Icon name={icons.undo_2}/>"Undo"
   </button>
@@ -110,5 +114,5 @@ fn pushing_hint() -> Text {
     return "That will pass. The neater it is, the more years it will last."
   }
 
-  "Drag a piece to close the gap, and slide it along the seam. Its gold knob turns it."
+  how_to_push
 }
