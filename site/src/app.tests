@@ -91,16 +91,23 @@ test "on an upright tablet, the picture holds still while a finger closes the ga
   eat_first_strip(tab)
   if zoom == 2.0 { tab.click("Closer") }
   picture = tab.bounding_box(css("#board"))
+  finger_down(tab, 50.0 * zoom, 0.0)
+  finger_move(tab, 40.0 * zoom, 0.0)
+  tab.finger_up()
+  expect gauges(tab) == ["0.0 mm", "3.5 mm", "0.0 mm"]
+
+  // A test's finger always slides in eight moves, so the mouse makes the other numbers of them.
   for moves in [1, 5, 10, 30] {
-    finger_down(tab, 50.0 * zoom, 0.0)
+    tab.click("Undo")
+    point_at(tab, 50.0 * zoom, 0.0)
+    tab.pointer_down()
     for move in 1..=moves {
-      finger_move(tab, (50.0 - 10.0 * F64(move) / F64(moves)) * zoom, 0.0)
+      point_at(tab, (50.0 - 10.0 * F64(move) / F64(moves)) * zoom, 0.0)
       expect tab.bounding_box(css("#board")) == picture
     }
 
-    tab.finger_up()
+    tab.pointer_up()
     expect gauges(tab) == ["0.0 mm", "3.5 mm", "0.0 mm"]
-    tab.click("Undo")
   }
 }
 
