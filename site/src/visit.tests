@@ -2,9 +2,10 @@ import json
 import test_tabs { BrowserTab, css, open_tab, wait }
 import ./player {
   aim_level_strip, aim_strip, color_at, drag, eat_first_strip, gauges, get_verdict, ledger,
-  pass_first_year, point_at, press_times, sight_at,
+  open_screen, pass_first_year, point_at, press_times, sight_at,
 }
 import ./rules/champion
+import ./rules/flaw { Flaw }
 import ./rules/helpers { upright_strip }
 import ./rules/topping { Topping }
 
@@ -167,6 +168,36 @@ test "icing that turns a corner where two seams cross passes" {
   expect gauges(tab) == ["3.0 mm", "4.2 mm", "0.0 mm"]
   get_verdict(tab)
   expect tab.is_visible("She took it back as whole") and ledger(tab)[0] == "180 g"
+}
+
+fn accused(tab: BrowserTab) -> Flaw {
+  saved = json.decode<Game>(tab.stored(:local, "game") else panic("nothing was saved"))
+  :caught(flaw) = saved.stage else panic("it wasn't caught")
+  flaw
+}
+
+// Whether the picture is on a screen of this height, from one y to another in millimeters.
+fn is_in_view(tab: BrowserTab, height: Int, from: F64, to: F64) -> Bool {
+  picture = tab.bounding_box(css("#board"))
+  [from, to].all(y => -1.0 < picture.y + (y + 140.0) / 280.0 * picture.height < F64(height + 1))
+}
+
+// Clicking the button scrolls down to it. Her ring has a radius of 9.
+test "on a short screen, her ring is in view when she gives her verdict" {
+  set_time_limit(2m)
+  (width, height) = each((390, 664), (667, 375))
+  (key, words, side) = each(
+    ("e", "a notch that measures 7.1 mm", -1.0),
+    ("q", "a break in the icing that measures 7.3 mm", 1.0),
+  )
+  tab = open_screen(width, height)
+  eat_first_strip(tab)
+  drag(tab, (50.0, 0.0), (35.0, 0.0))
+  press_times(tab, key, 2)
+  get_verdict(tab)
+  expect tab.is_visible("She's pointing at {words}.")
+  at = accused(tab).at
+  expect at.y * side > 0.0 and is_in_view(tab, height, at.y - 9.0, at.y + 9.0)
 }
 
 test "another recipe's icing and cherries are drawn where she looks for them" {
