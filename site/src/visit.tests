@@ -1,4 +1,5 @@
 import json
+import random
 import test_tabs { BrowserTab, css, open_tab, wait }
 import ./player {
   aim_level_strip, aim_strip, color_at, drag, eat_first_strip, gauges, get_verdict, ledger,
@@ -7,6 +8,7 @@ import ./player {
 import ./rules/champion
 import ./rules/flaw { Flaw }
 import ./rules/helpers { upright_strip }
+import ./rules/plane { origin, polar, slide, turn_about }
 import ./rules/topping { Topping }
 
 with test_tabs
@@ -198,6 +200,48 @@ test "on a short screen, her ring is in view when she gives her verdict" {
   expect tab.is_visible("She's pointing at {words}.")
   at = accused(tab).at
   expect at.y * side > 0.0 and is_in_view(tab, height, at.y - 9.0, at.y + 9.0)
+}
+
+// A slice has been eaten from any side, and the cake pushed toward that edge of the table.
+fn sliced(angle: F64) -> Game {
+  var robbed = Game(10)
+  robbed.eat(upright_strip(100.0, 30).moved(turn_about(origin, angle)))
+  robbed.push(0, slide(polar(angle, 40.0)), :hand)
+  robbed
+}
+
+test "on a screen of any size, the cake comes into view, and then the flaw, wherever it is" {
+  set_time_limit(3m)
+  is_touch = each(true, false)
+  var rng = random.new(Int(is_touch))
+  tab = open_screen(1280, 800, is_touch)
+  tab.set_reduced_motion(true)
+  for (narrowest, widest) in [(320, 719), (720, 1099), (1100, 1920)] {
+    for (shortest, tallest) in [(280, 400), (400, 700)] {
+      height = shortest + rng.below(tallest - shortest)
+      tab.resize(narrowest + rng.below(widest - narrowest), height)
+      robbed = sliced(7.0 * rng.float())
+      tab.store(:local, "game", json.encode(robbed))
+      tab.click(css(".hand-back"))
+      middle = robbed.cake.center().y
+      expect is_in_view(tab, height, middle - 50.0, middle + 50.0)
+
+      // Someone may scroll away while she looks, or reload afterward.
+      tab.scroll_by(css("#board"), 0.0, 2000.0)
+      wait(2s)
+      at = accused(tab).at
+      expect is_in_view(tab, height, at.y - 9.0, at.y + 9.0)
+      tab.reload()
+      wait(100ms)
+      expect is_in_view(tab, height, at.y - 9.0, at.y + 9.0)
+    }
+  }
+}
+
+test "a cake that passes stays in view, and the next button has the focus" {
+  tab = open_screen(390, 664)
+  pass_first_year(tab)
+  expect is_in_view(tab, 664, -140.0, 140.0) and tab.is_focused("On to year 2")
 }
 
 test "another recipe's icing and cherries are drawn where she looks for them" {
