@@ -62,6 +62,8 @@ The brief left these open.
 
 The picture stays where it is during a drag, at any size of screen. Neither the wheel over it nor a key scrolls the page then.
 
+Handing the cake back scrolls the picture into view, and so does her verdict. If the picture is taller than the screen, that shows the middle of the cake, and then the flaw that she objects to. Her words and the next button may be farther down, and a finger on the picture then scrolls to them.
+
 On a phone of 390 by 800, the cake, the three measurements, the year and the score show together without scrolling, and so does Closer while you cut, mend or rehearse.
 
 ## What's proved
@@ -79,6 +81,7 @@ These are proved of the rules in site/src/rules, for any move that finishes with
 - **The album gains exactly the cake that passed,** and never loses or changes one.
 - **A portion is eaten exactly when it's allowed:** before the cake is handed back, outside a rehearsal, and from 40 g to what's left of the year's 200. The cake is never all gone. Which pieces the knife takes is only tested.
 - **The close view is 140 mm across, and the whole table is 280.** Only the arithmetic from a spot in the picture to a place on the table is proved. Which view is in use, centering it on the cake, and what a press cuts or takes hold of are only tested.
+- **The scroll that's worked out for her visit shows the place that's asked for,** and the whole picture if it fits. That the page asks for her flaw, and scrolls there, is only tested.
 - **Passing adds the year's helping to the score,** and being caught adds nothing. Nothing eaten comes back, the score never falls, and being caught is final.
 
 Of the page itself, this much is proved:
@@ -106,7 +109,7 @@ A saved game is checked as it's read. If its weights don't add up, its helping o
 - That putting a rehearsal back returns the knife and keeps the real pushes for Undo, and that a double click only starts or ends one.
 - That the close view holds still, is centered afresh when it should be, and keeps words and handles their size. That a switch leaves the measurements, Undo and a drag alone, and that she points to a flaw that's outside the view.
 - That a phone's first screen has all that it should, with a mouse or a touch screen.
-- That the picture holds still during a drag, on screens of many sizes.
+- That the picture holds still during a drag, and that her ring is on the screen at her verdict, on screens of many sizes.
 - The page: its figures, some of the canvas's pixels, dragging, touch, keys, Undo, saving, and a second tab, including one that has missed a change.
 
 How it looks was checked by eye. The sounds run in the tests, but nobody has listened to them.

@@ -60,6 +60,9 @@ h1 em { color: var(--gold) }
   touch-action: none;
 }
 
+/* The picture may fill the screen, and a finger has to be able to scroll on to her verdict. */
+#board.handed-back { touch-action: auto }
+
 #board.rehearsed {
   border-radius: 14px;
   outline: 3px dashed var(--chalk);

@@ -1,5 +1,6 @@
 // The canvas.
 import browser
+import page
 import ./aim
 import ./mend
 import ./picture/guides { Aim, Grasp }
@@ -9,7 +10,8 @@ import ./picture/textures { Textures }
 import ./play
 import ./pointer
 import ./readings { in_millimeters, risk_of }
-import ./rules/frame { whole_table }
+import ./rules/frame { top_to_show, whole_table }
+import ./rules/plane { Point }
 import ./visit
 
 // The canvas has enough pixels for a dense screen, and CSS scales it down to fit.
@@ -45,6 +47,14 @@ fn shown_marks() -> List<Mark> {
   })
 }
 
+// Scrolls the picture onto the screen, or the part around this place if it's too tall for that.
+fn bring_into_view(at: Point) {
+  picture = page.rect("#board") else return
+  down = whole_table.spot_of(at).y * picture.height
+  top = top_to_show(down, picture.y, picture.height, F64(Window.size().1))
+  window.scroll_by(top: picture.y - top, behavior: :instant)
+}
+
 pub var baked: Textures? = none
 
 pub view Board() {
@@ -62,6 +72,15 @@ pub view Board() {
     scene.draw(pen, @scene, @baked else return)
   }
 
+  // This waits for her verdict to be drawn, since its button takes the focus and scrolls the page.
+  task show_her_looking {
+    run while visit.phase != :carving
+    restart on visit.phase
+
+    await next_draw()
+    bring_into_view(@scene.accused else mend.cake.center())
+  }
+
   <canvas
     id="board"
     width={pixels}
@@ -70,6 +89,7 @@ pub view Board() {
     aria-label="The {if play.game.is_rehearsing() { "rehearsed " } else { "" }}cake on its plate"
     class.rehearsed={play.game.is_rehearsing()}
     class.close={pointer.frame != whole_table}
+    class.handed-back={visit.phase != :carving}
     style.cursor={pointer.cursor}
     on.pointerdown={pointer.press(event)}
     on.pointermove={pointer.move(event)}

@@ -1,9 +1,9 @@
 import json
 import random
-import test_tabs { BrowserTab, css, open_tab, wait }
+import test_tabs { BrowserTab, becomes_true, css, open_tab, wait }
 import ./player {
-  aim_level_strip, aim_strip, color_at, drag, eat_first_strip, gauges, get_verdict, ledger,
-  open_screen, pass_first_year, point_at, press_times, sight_at,
+  aim_level_strip, aim_strip, color_at, drag, eat_first_strip, finger_down, finger_move, gauges,
+  get_verdict, ledger, open_screen, pass_first_year, point_at, press_times, sight_at,
 }
 import ./rules/champion
 import ./rules/flaw { Flaw }
@@ -242,6 +242,17 @@ test "a cake that passes stays in view, and the next button has the focus" {
   tab = open_screen(390, 664)
   pass_first_year(tab)
   expect is_in_view(tab, 664, -140.0, 140.0) and tab.is_focused("On to year 2")
+}
+
+test "once the cake is handed back, a finger on the picture scrolls to her words" {
+  tab = open_screen(667, 375)
+  eat_first_strip(tab)
+  get_verdict(tab)
+  before = tab.bounding_box(css(".outcome")).y
+  finger_down(tab, 0.0, 40.0)
+  finger_move(tab, 0.0, -40.0)
+  tab.finger_up()
+  expect becomes_true(1s, () => tab.bounding_box(css(".outcome")).y < before - 50.0)
 }
 
 test "another recipe's icing and cherries are drawn where she looks for them" {

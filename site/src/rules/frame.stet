@@ -1,4 +1,4 @@
-// The square of the table that the picture shows.
+// The square of the table that the picture shows, and the part of the picture that's on the screen.
 import ./fitting { table_reach }
 import ./plane { Point, origin }
 
@@ -11,6 +11,8 @@ pub fn close_on(middle: Point) -> Frame { Frame { middle, reach: table_reach / 2
 
 // The place that's at this spot of the picture, from (0, 0) at its top left to (1, 1).
 pub fn Frame.place_at(self, spot: Point) -> Point { @middle + (spot * 2.0 - 1.0) * @reach }
+
+pub fn Frame.spot_of(self, at: Point) -> Point { ((at - @middle) / @reach + 1.0) / 2.0 }
 
 // The millimeters that are as long on the screen as one is in the view of the whole table.
 pub fn Frame.scale(self) -> F64 { @reach / table_reach }
@@ -32,4 +34,22 @@ pub proof fn has_its_size(middle: Point, spot: Point) {
 
 spec fn is_near(a: Point, b: Point) -> Bool {
   (a.x - b.x).abs() <= 1e-9 and (a.y - b.y).abs() <= 1e-9
+}
+
+// Where to scroll the picture's top to, from `top`, so as to show what's this far `down` it. These
+// are all pixels, and `picture` and `screen` are heights.
+pub fn top_to_show(down: F64, top: F64, picture: F64, screen: F64) -> F64 {
+  spare = screen - picture
+  if spare >= 0.0 { top.clamp(0.0, spare) } else { (screen / 2.0 - down).clamp(spare, 0.0) }
+}
+
+// All of the picture that's within half a screen of the place is then on the screen. So is the
+// whole picture if it fits, and if it already was, it isn't moved.
+pub proof fn shows_the_place(down: F64, top: F64, picture: F64, screen: F64, row: F64) {
+  require 0.0 <= row <= picture <= 1e6, 0.0 <= screen <= 1e6, top.abs() <= 1e6, down.abs() <= 1e6
+
+  claim if (row - down).abs() <= screen / 2.0 or picture <= screen {
+    -0.001 <= top_to_show(down, top, picture, screen) + row <= screen + 0.001
+  }
+  claim if 0.0 <= top <= screen - picture { top_to_show(down, top, picture, screen) == top }
 }
