@@ -1,0 +1,59 @@
+// A press takes hold of what's drawn under it. Places here are on the table, in either view.
+import json
+import test_tabs { BrowserTab, open_tab }
+import ./player { aim_level_strip }
+import ./rules/cake { Cake }
+import ./rules/game { Game }
+import ./rules/plane { origin }
+
+with test_tabs
+
+fn saved_cake(tab: BrowserTab) -> Cake {
+  json.decode<Game>(tab.stored(:local, "game") else panic("nothing was saved")).cake
+}
+
+// Drags in a picture that's centered on the plate, and gives how far each chunk's first corner
+// went, in whole millimeters.
+fn shifts_by(tab: BrowserTab, zoom: F64, from: Point, shift: Point) -> List<Point> {
+  before = saved_cake(tab)
+  (start, end) = (from * zoom, (from + shift) * zoom)
+  player.drag(tab, (start.x, start.y), (end.x, end.y))
+  after = saved_cake(tab)
+  List.filled_by(before.chunks.size, i => {
+    moved = after.chunks[i].pieces[0].outline()[0] - before.chunks[i].pieces[0].outline()[0]
+    moved.map(it => it.round())
+  })
+}
+
+// The upper half is the first chunk. Its cut side shows from y = -5 to 4.
+fn with_level_gap(zoom: F64) -> BrowserTab {
+  tab = open_tab("/")
+  tab.set_reduced_motion(true)
+  aim_level_strip(tab, 0.0, 10)
+  tab.click("Eat 127 g")
+  if zoom == 2.0 { tab.click("Closer") }
+  tab
+}
+
+const rightward = point(10.0, 0.0)
+
+test "a press on the upper half's cut side takes the upper half" {
+  set_time_limit(2m)
+  zoom = each(1.0, 2.0)
+  tab = with_level_gap(zoom)
+  for y in [-2.0, 2.0, 3.5] {
+    expect shifts_by(tab, zoom, point(-30.0, y), rightward) == [rightward, origin]
+    tab.click("Undo")
+  }
+
+  expect shifts_by(tab, zoom, point(-30.0, 7.0), rightward) == [origin, rightward]
+}
+
+// Once the lower half is chosen, its knob is at (0, 117), and its crust shows down to y = 109.
+test "beside the knob, a press on a piece takes the piece, and one on the plate takes the knob" {
+  (y, is_slid) = each((107.0, true), (113.0, false), (127.0, false))
+  tab = with_level_gap(1.0)
+  player.drag(tab, (0.0, 50.0), (0.0, 50.0))
+  shifts = shifts_by(tab, 1.0, point(0.0, y), rightward)
+  expect shifts[0] == origin and shifts[1] != origin and (shifts[1] == rightward) == is_slid
+}
