@@ -1,10 +1,12 @@
 // A press takes hold of what's drawn under it. Places here are on the table, in either view.
 import json
+import random
 import test_tabs { BrowserTab, open_tab }
 import ./player { aim_level_strip }
 import ./rules/cake { Cake }
 import ./rules/game { Game }
-import ./rules/plane { origin }
+import ./rules/helpers { painted_at, upright_strip }
+import ./rules/plane { origin, polar }
 
 with test_tabs
 
@@ -56,4 +58,33 @@ test "beside the knob, a press on a piece takes the piece, and one on the plate 
   player.drag(tab, (0.0, 50.0), (0.0, 50.0))
   shifts = shifts_by(tab, 1.0, point(0.0, y), rightward)
   expect shifts[0] == origin and shifts[1] != origin and (shifts[1] == rightward) == is_slid
+}
+
+// The presses are all near the gap, where tops and sides meet, and far from the knob.
+test "whichever way a gap lies, a press takes the piece that's drawn under it" {
+  set_time_limit(3m)
+  zoom = each(1.0, 2.0)
+  var rng = random.new(0), taken = 0
+  tab = with_level_gap(zoom)
+  for _ in 0..8 {
+    angle = 7.0 * rng.float()
+    var opened = Game(10)
+    opened.eat(upright_strip(0.0, 4 + rng.below(10)).moved(turn_about(origin, angle)))
+    along = polar(angle).perpendicular()
+    for _ in 0..4 {
+      at = along * (100.0 * rng.float() - 50.0) + point(0.0, 16.0 * rng.float() - 6.0)
+
+      // A press is only as exact as a pixel.
+      around = [0.0, 2.0, 4.0].map(it => painted_at(opened.cake, at + polar(it, 0.5)))
+      if around.any(it => it != around[0]) { continue }
+      drawn = around[0] else continue
+
+      tab.store(:local, "game", json.encode(opened))
+      shifts = shifts_by(tab, zoom, at, along * 5.0)
+      expect shifts[drawn] != origin and shifts[1 - drawn] == origin
+      taken += 1
+    }
+  }
+
+  expect taken >= 15
 }

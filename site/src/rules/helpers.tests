@@ -1,7 +1,8 @@
 import ./cake { Cake }
 import ./flaw { Flaw, worst }
 import ./knife { Knife, Shape, Width }
-import ./plane { point, polar, slide }
+import ./plane { Point, point, polar, slide }
+import ./polygon
 
 // A strip from top to bottom, with its middle at x.
 pub fn upright_strip(x: F64, width: Width) -> Knife {
@@ -24,3 +25,16 @@ pub fn strip_and_slide(x: F64, width: Width, right: F64, down: F64) -> Cake {
 }
 
 pub fn worst_size(flaws: [Flaw]) -> Int { worst(flaws)?.tenths else 0 }
+
+// The chunk that's drawn at a point. A cake looks like a stack of thin layers, each a little
+// farther down the screen than the one on top of it, and this finds the first that covers the point.
+pub fn painted_at(cake: Cake, at: Point) -> Int? {
+  outlines = cake.chunks.map(chunk => chunk.pieces.map(it => it.outline()))
+  for tenths in 0..=90 {
+    on_top = at - point(0.0, F64(tenths) / 10.0)
+    found = outlines.find_where(all => all.any(it => polygon.contains(it, on_top)))
+    if found is not none { return found }
+  }
+
+  none
+}
