@@ -60,6 +60,8 @@ The brief left these open.
 
 ### The screen
 
+A press takes hold of what's drawn under it: the gold knob, or a piece by its top or its side. Only from the bare plate does it take the knob or a piece that's near.
+
 The picture stays where it is during a drag, at any size of screen. Neither the wheel over it nor a key scrolls the page then.
 
 Handing the cake back scrolls the picture into view, and so does her verdict. If the picture is taller than the screen, that shows the middle of the cake, and then the flaw that she objects to. Her words and the next button may be farther down, and a finger on the picture then scrolls to them.
@@ -108,6 +110,7 @@ A saved game is checked as it's read. If its weights don't add up, its helping o
 - That her verdict is the one that the hints gave, even if the cake is handed back in the middle of a drag.
 - That putting a rehearsal back returns the knife and keeps the real pushes for Undo, and that a double click only starts or ends one.
 - That the close view holds still, is centered afresh when it should be, and keeps words and handles their size. That a switch leaves the measurements, Undo and a drag alone, and that she points to a flaw that's outside the view.
+- That a press takes the piece whose top or side is drawn under it, in either view.
 - That a phone's first screen has all that it should, with a mouse or a touch screen.
 - That the picture holds still during a drag, and that her ring is on the screen at her verdict, on screens of many sizes.
 - The page: its figures, some of the canvas's pixels, dragging, touch, keys, Undo, saving, and a second tab, including one that has missed a change.

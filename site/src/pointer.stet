@@ -11,7 +11,7 @@ import ./rules/knife { Knife }
 import ./rules/plane { Point, Segment, angle_between, distance, point, slide, turn_about }
 
 // How near a press has to be to a handle or a chunk, in millimeters of the whole table. It's the
-// same on the screen in the close view.
+// same on the screen in the close view. It never takes a press away from a chunk that's under it.
 const slack = 12.0
 
 type Hold = new_stroke | knife_from | knife_to | whole_knife | chunk | turn_handle
@@ -51,17 +51,19 @@ fn position(event: PointerEvent) -> Point {
 fn hold_at(at: Point) -> Hold? {
   if aim.is_cutting { return hold_on_knife(at) }
   if not play.game.is_mending() { return none }
-  if is_on_handle(at, mend.turn_handle) { return :turn_handle }
+  reach = if mend.cake.chunk_seen_at(at, drop) is none { slack } else { handle_radius }
+  if is_on_handle(at, mend.turn_handle, reach) { return :turn_handle }
   if chunk_at(at) is none { none } else { :chunk }
 }
 
-fn is_on_handle(at: Point, handle: Point) -> Bool {
-  @frame.shows(handle, handle_radius) and distance(at, handle) < slack * @frame.scale()
+fn is_on_handle(at: Point, handle: Point, reach: F64 = slack) -> Bool {
+  @frame.shows(handle, handle_radius) and distance(at, handle) < reach * @frame.scale()
 }
 
 // Close up, the slack doesn't reach the foot of a chunk's side, so that's looked for too.
 fn chunk_at(at: Point) -> Int? {
-  mend.cake.chunk_near(at, slack * @frame.scale())
+  mend.cake.chunk_seen_at(at, drop)
+    else mend.cake.chunk_near(at, slack * @frame.scale())
     else mend.cake.chunk_near(at - drop, slack - drop.y)
 }
 

@@ -74,10 +74,12 @@ test "whichever way a gap lies, a press takes the piece that's drawn under it" {
     for _ in 0..4 {
       at = along * (100.0 * rng.float() - 50.0) + point(0.0, 16.0 * rng.float() - 6.0)
 
+      drawn = painted_at(opened.cake, at) else continue
+
       // A press is only as exact as a pixel.
-      around = [0.0, 2.0, 4.0].map(it => painted_at(opened.cake, at + polar(it, 0.5)))
-      if around.any(it => it != around[0]) { continue }
-      drawn = around[0] else continue
+      if [0.0, 2.0, 4.0].any(it => painted_at(opened.cake, at + polar(it, 0.5)) != drawn) {
+        continue
+      }
 
       tab.store(:local, "game", json.encode(opened))
       shifts = shifts_by(tab, zoom, at, along * 5.0)

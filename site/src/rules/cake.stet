@@ -2,7 +2,7 @@
 import json { Json }
 import ./knife { Knife }
 import ./piece { Grams, Piece, baked_grams, divide, weigh, weight, whole_cake }
-import ./plane { Motion, Point, distance }
+import ./plane { Motion, Point, Segment, distance }
 import ./polygon
 
 // Pieces that are stuck together, and move as one. Only the knife parts them.
@@ -162,6 +162,21 @@ pub fn Cake.matured(self) -> Cake {
   claim result.eaten == @eaten and result.chunks.size == 1
 
   Cake { chunks: [Chunk { pieces: @pieces() }], eaten: @eaten }
+}
+
+// The chunk whose top or side shows at a point, if its base is `drop` from its top on the screen.
+// A top hides any side, and a side hides those that are behind it.
+pub fn Cake.chunk_seen_at(self, at: Point, drop: Point) -> Int? {
+  sight = Segment { from: at, to: at - drop }
+  var hits = List<(Int, F64)>()
+  for index, chunk in @chunks {
+    for part in chunk.pieces {
+      inside = polygon.part_inside(part.outline(), sight) else continue
+      hits.push((index, distance(at, inside.from)))
+    }
+  }
+
+  (try hits.min_by(hit => hit.1)).0
 }
 
 // The chunk that's under a point, or else the nearest one within reach of it.

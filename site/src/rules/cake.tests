@@ -1,6 +1,7 @@
 import math { pi }
-import ./helpers { Stroke, upright_strip }
-import ./plane { point, slide, turn_about }
+import random
+import ./helpers { Stroke, painted_at, upright_strip }
+import ./plane { point, polar, slide, turn_about }
 
 fn weights(cake: Cake) -> List<Int> { cake.chunks.map(chunk => weigh(chunk.pieces)) }
 
@@ -49,6 +50,22 @@ test "a chunk can be picked from a little way off" {
   expect cake.chunk_near(point(50.0, 0.0), 5.0) == 0
   expect cake.chunk_near(point(-7.0, 0.0), 5.0) == 1
   expect cake.chunk_near(point(0.0, 0.0), 5.0) is none
+}
+
+// The cuts are close and nearly parallel, which leaves thin slices that hide each other's sides.
+test "the chunk that's seen at a point is the one that's drawn there" (seed: u32) {
+  var rng = random.new(seed), cake = Cake()
+  angle = 7.0 * rng.float()
+  for _ in 0..3 {
+    turn = turn_about(point(0.0, 0.0), angle + 0.2 * rng.float())
+    cake = cake.cut(upright_strip(24.0 * rng.float() - 12.0, 3).moved(turn)).rest
+  }
+
+  for _ in 0..20 {
+    at = polar(angle).perpendicular() * (220.0 * rng.float() - 110.0)
+      + polar(7.0 * rng.float(), 20.0 * rng.float())
+    expect cake.chunk_seen_at(at, point(0.0, 9.0)) == painted_at(cake, at)
+  }
 }
 
 // Where the cake that lies at this point was when it was baked, if there's any.

@@ -2,7 +2,7 @@
 // flat face that comes close to another one settles against it.
 import ./cake { Cake }
 import ./knife { Knife }
-import ./plane { Line, Motion, Point, Segment, angle_between, point, slide, turn_about }
+import ./plane { Motion, Point, Segment, angle_between, point, slide, turn_about }
 import ./polygon
 
 // The table is a square that reaches this far each way from the middle of the plate.
@@ -15,17 +15,9 @@ const handle_reach = table_reach - 8.0
 pub fn within_reach(at: Point) -> Point { at.map(it => it.clamp(-handle_reach, handle_reach)) }
 
 // The part of a stroke where the handles can be, if there is one. It's on the same line.
-pub fn part_within_reach(take stroke: Segment) -> Segment? {
-  for outward in [point(1.0, 0.0), point(0.0, 1.0), point(-1.0, 0.0), point(0.0, -1.0)] {
-    edge = Line { through: outward * handle_reach, normal: outward }
-    if edge.height_of(stroke.from) > 0.0 {
-      stroke.from = try stroke.crossing(edge)
-    } else if stroke.crossing(edge) is some(at) {
-      stroke.to = at
-    }
-  }
-
-  stroke
+pub fn part_within_reach(stroke: Segment) -> Segment? {
+  square = [point(-1.0, -1.0), point(1.0, -1.0), point(1.0, 1.0), point(-1.0, 1.0)]
+  polygon.part_inside(square.map(corner => corner * handle_reach), stroke)
 }
 
 // Moves the knife without turning it. At the table's edge, its far handle gives way along its line.

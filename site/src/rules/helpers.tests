@@ -26,15 +26,23 @@ pub fn strip_and_slide(x: F64, width: Width, right: F64, down: F64) -> Cake {
 
 pub fn worst_size(flaws: [Flaw]) -> Int { worst(flaws)?.tenths else 0 }
 
-// The chunk that's drawn at a point. A cake looks like a stack of thin layers, each a little
-// farther down the screen than the one on top of it, and this finds the first that covers the point.
+// The chunk that's drawn at a point. That's a top, or else the side that hangs from the nearest
+// edge above the point, for 9 mm.
 pub fn painted_at(cake: Cake, at: Point) -> Int? {
-  outlines = cake.chunks.map(chunk => chunk.pieces.map(it => it.outline()))
-  for tenths in 0..=90 {
-    on_top = at - point(0.0, F64(tenths) / 10.0)
-    found = outlines.find_where(all => all.any(it => polygon.contains(it, on_top)))
-    if found is not none { return found }
+  var found: Int? = none, nearest = 9.0
+  for index, chunk in cake.chunks {
+    for corners in chunk.pieces.map(it => it.outline()) {
+      if polygon.contains(corners, at) { return index }
+      for edge in polygon.edges(corners) {
+        if (edge.from.x < at.x) == (edge.to.x < at.x) { continue }
+        above = edge.from.mix(edge.to, (at.x - edge.from.x) / (edge.to.x - edge.from.x))
+        if 0.0 <= at.y - above.y < nearest {
+          found = index
+          nearest = at.y - above.y
+        }
+      }
+    }
   }
 
-  none
+  found
 }

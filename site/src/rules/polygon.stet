@@ -52,6 +52,19 @@ pub fn clip(corners: [Point], line: Line) -> List<Point> {
   kept
 }
 
+// The part of the path that's inside the polygon, if there is one.
+pub fn part_inside(corners: [Point], take path: Segment) -> Segment? {
+  for edge in edges(corners) {
+    if edge.line().height_of(path.from) > 0.0 {
+      path.from = try path.crossing(edge.line())
+    } else if path.crossing(edge.line()) is some(at) {
+      path.to = at
+    }
+  }
+
+  path
+}
+
 // The shape that a ribbon would take if it were pulled tight around the points.
 pub fn hull(points: [Point]) -> List<Point> {
   sorted = points.sorted_by(at => (at.x, at.y))
