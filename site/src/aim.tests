@@ -1,4 +1,4 @@
-import test_tabs { open_tab, wait }
+import test_tabs { css, open_tab, wait }
 import ./player { color_at, drag, finger_down, finger_move, ledger, sight_at }
 
 with test_tabs
@@ -32,6 +32,17 @@ test "a drag draws a new line, and the portion is lit up along it" {
   drag(tab, (-80.0, 60.0), (80.0, 60.0))
   expect tab.is_enabled("Eat 102 g")
   expect color_at(tab, 10.0, 60.0).r > unlit.r + 40
+}
+
+// Shorter drags along the same lines give these weights.
+test "a line that starts near the picture's edge, or ends past it, is cut where it was drawn" {
+  (from, to, button) = each(
+    ((-139.0, -60.0), (-99.0, -20.0), "Eat 105 g"),
+    ((-60.0, -60.0), (180.0, 60.0), "Eat 122 g"),
+  )
+  tab = open_tab("/")
+  drag(tab, from, to)
+  expect tab.texts(css(".tools .primary")) == [button]
 }
 
 test "the knife can be carried by its band or swung by a handle, and a click leaves it alone" {
