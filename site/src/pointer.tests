@@ -1,26 +1,26 @@
-// A press takes hold of what's drawn under it. Places here are on the table, in either view.
+// What's under the pointer is what it cuts or takes hold of. Places here are on the table, in
+// either view.
 import json
 import random
 import test_tabs { BrowserTab, open_tab }
 import ./player { aim_level_strip }
-import ./rules/cake { Cake }
 import ./rules/game { Game }
 import ./rules/helpers { painted_at, upright_strip }
 import ./rules/plane { origin, polar }
 
 with test_tabs
 
-fn saved_cake(tab: BrowserTab) -> Cake {
-  json.decode<Game>(tab.stored(:local, "game") else panic("nothing was saved")).cake
+fn saved_game(tab: BrowserTab) -> Game {
+  json.decode<Game>(tab.stored(:local, "game") else panic("nothing was saved"))
 }
 
 // Drags in a picture that's centered on the plate, and gives how far each chunk's first corner
 // went, in whole millimeters.
 fn shifts_by(tab: BrowserTab, zoom: F64, from: Point, shift: Point) -> List<Point> {
-  before = saved_cake(tab)
+  before = saved_game(tab).cake
   (start, end) = (from * zoom, (from + shift) * zoom)
   player.drag(tab, (start.x, start.y), (end.x, end.y))
-  after = saved_cake(tab)
+  after = saved_game(tab).cake
   List.filled_by(before.chunks.size, i => {
     moved = after.chunks[i].pieces[0].outline()[0] - before.chunks[i].pieces[0].outline()[0]
     moved.map(it => it.round())
@@ -89,4 +89,30 @@ test "whichever way a gap lies, a press takes the piece that's drawn under it" {
   }
 
   expect taken >= 15
+}
+
+// Each line crosses the cake's middle part. It starts anywhere up to the picture's edge, and may
+// end far outside it. A rehearsal saves the knife, so that it can be read back.
+test "wherever a drag starts and ends, the knife is on the line that was drawn" {
+  set_time_limit(3m)
+  zoom = each(1.0, 2.0)
+  var rng = random.new(0)
+  tab = open_tab("/")
+  if zoom == 2.0 { tab.click("Closer") }
+  for _ in 0..8 {
+    way = polar(7.0 * rng.float())
+    start = way / way.max_abs_component() * (139.0 - 15.0 * rng.float())
+    end = start.mix(polar(7.0 * rng.float(), 40.0), 1.0 + 1.5 * rng.float())
+
+    tab.store(:local, "game", json.encode(Game(10)))
+    tab.reload()
+
+    // This puts the knife out of the way, so that the drag can't take hold of it.
+    if start.x.abs() < 20.0 { player.drag(tab, (-60.0, 0.0), (60.0, 0.0)) }
+    player.drag(tab, (start.x, start.y), (end.x, end.y))
+    tab.press("r")
+    used = (saved_game(tab).rehearsal else panic("it wasn't rehearsed")).knife
+    drawn = Segment { from: start / zoom, to: end / zoom }
+    expect drawn.distance_to(used.from) < 0.4 and drawn.distance_to(used.to) < 0.4
+  }
 }
