@@ -55,12 +55,12 @@ The brief left these open.
 - A handle or a knob that's outside the picture can't be taken hold of. A flaw that's outside it still counts in the measurements, though you can't see its ring.
 - Switching moves no piece, and changes no weight, measurement, rehearsal or Undo. C does nothing during a drag. If the button or another tab switches then, the picture changes when the drag is over.
 - **Her inspection and her verdict always show the whole table,** since she has to point at a flaw that you can see. The button is among the tools, and comes back with them, still on.
-- With the cake near the table's edge, the view reaches past that edge. Pieces and handles still stop there, so a new line is the part of your drag where a handle can go, which is up to 132 mm from the plate's middle each way.
+- With the cake near the table's edge, the view reaches past that edge. Pieces and handles still stop there.
 - It's off for a new player, and the choice is saved. The album's pictures don't change.
 
 ### The screen
 
-A press takes hold of what's drawn under it: the gold knob, or a piece by its top or its side. Only from the bare plate does it take the knob or a piece that's near.
+A press takes hold of what's drawn under it: the gold knob, or a piece by its top or its side. Only from the bare plate does it take the knob or a piece that's near. A new line is the part of your drag where a handle can go, which is up to 132 mm from the plate's middle each way.
 
 The picture stays where it is during a drag, at any size of screen. Neither the wheel over it nor a key scrolls the page then.
 
@@ -110,7 +110,7 @@ A saved game is checked as it's read. If its weights don't add up, its helping o
 - That her verdict is the one that the hints gave, even if the cake is handed back in the middle of a drag.
 - That putting a rehearsal back returns the knife and keeps the real pushes for Undo, and that a double click only starts or ends one.
 - That the close view holds still, is centered afresh when it should be, and keeps words and handles their size. That a switch leaves the measurements, Undo and a drag alone, and that she points to a flaw that's outside the view.
-- That a press takes the piece whose top or side is drawn under it, in either view.
+- That a press takes the piece whose top or side is drawn under it, and that a cut is on the line that was drawn, in either view.
 - That a phone's first screen has all that it should, with a mouse or a touch screen.
 - That the picture holds still during a drag, and that her ring is on the screen at her verdict, on screens of many sizes.
 - The page: its figures, some of the canvas's pixels, dragging, touch, keys, Undo, saving, and a second tab, including one that has missed a change.

@@ -6,7 +6,7 @@ import ./picture/guides { handle_radius }
 import ./picture/still_life { drop }
 import ./play
 import ./rules/fitting { part_within_reach }
-import ./rules/frame { Frame, whole_table }
+import ./rules/frame { Frame }
 import ./rules/knife { Knife }
 import ./rules/plane { Point, Segment, angle_between, distance, point, slide, turn_about }
 
@@ -106,10 +106,10 @@ fn follow(drag: Drag, at: Point) {
   }
 }
 
-// The close view can reach far past the table's edge. Pulling a handle straight back from there
-// would swing the knife off the line that was drawn.
+// A drag can go where a handle can't. Pulling the handle straight back from there would swing the
+// knife off the line that was drawn.
 fn draw_stroke(drawn: Segment) {
-  stroke = if @frame == whole_table { drawn } else { part_within_reach(drawn) else return }
+  stroke = part_within_reach(drawn) else return
   aim.place(stroke.from, stroke.to)
 }
 

@@ -98,6 +98,7 @@ test "wherever a drag starts and ends, the knife is on the line that was drawn" 
   zoom = each(1.0, 2.0)
   var rng = random.new(0)
   tab = open_tab("/")
+  tab.resize(1100, 1100)  // This leaves room around the picture for the drag to end in.
   if zoom == 2.0 { tab.click("Closer") }
   for _ in 0..8 {
     way = polar(7.0 * rng.float())
