@@ -117,6 +117,62 @@ test "a label near the edge of the close view goes on the side that has room" {
   expect sight_at(tab, 100.0, -3.0) == :pale
 }
 
+fn is_red(color: TestColor) -> Bool { (color.r, color.g, color.b) == (0xe0, 0x1b, 0x33) }
+
+// The middle of each red patch on a line that runs 9 inside the top edge, or the right-hand one.
+fn red_along(tab: BrowserTab, is_top: Bool) -> List<F64> {
+  var patches = List<(Int, Int)>()
+  for spot in -60..=60 by 2 {
+    color = if is_top { color_at(tab, F64(spot), -131.0) } else { color_at(tab, 131.0, F64(spot)) }
+    if not is_red(color) { continue }
+    start = if patches.last()?.1 == spot - 2 { patches.remove(patches.size - 1).0 } else { spot }
+    patches.push((start, spot))
+  }
+
+  patches.map(((start, end)) => F64(start + end) / 2.0)
+}
+
+// The notch is at the top of the seam, 100 mm from the middle.
+test "an arrow points to the old flaw that the close view hides, when its ring would show" {
+  set_time_limit(2m)
+  tab = open_tab("/")
+  eat_first_strip(tab)
+  drag(tab, (50.0, 0.0), (35.0, 0.0))
+  for key in ["e", "right", "right", "up"] { tab.press(key) }
+  tab.click("Closer")
+  get_verdict(tab)
+  tab.click("On to year 2")
+  expect gauges(tab) == ["5.7 mm", "5.6 mm", "4.0 mm"]
+  [x] = red_along(tab, true) else panic("there isn't just one arrow")
+
+  // Its head is wider than its shaft, and is the upper part.
+  expect x.abs() < 6.0 and is_red(color_at(tab, x - 3.0, -131.5))
+  expect is_red(color_at(tab, x, -127.0)) and not is_red(color_at(tab, x - 3.0, -127.0))
+
+  tab.click("Closer")
+  expect red_along(tab, true) == []
+    and (any y in -110..-104 { is_red(color_at(tab, -2.0, F64(y))) })
+  tab.click("Closer")
+  tab.click("Hints")
+  expect red_along(tab, true) == []
+}
+
+// The rings are at x = 85, with y = 0 and 32.5 either way. So the arrows are 131 / 85 of that from
+// the middle.
+test "three hidden rings get three arrows, and a press goes through them" {
+  set_time_limit(2m)
+  tab = open_tab("/")
+  aim_strip(tab, 100.0, 30)
+  tab.click("Closer")
+  tab.click("Eat 68 g")
+  expect gauges(tab) == ["30+ mm", "30+ mm", "0.0 mm"]
+  arrows = red_along(tab, false)
+  expect arrows.size == 3 and every i, y in [-50.0, 0.0, 50.0] { arrows[i].is_near(y, 2.5) }
+
+  drag(tab, (131.0, 0.0), (121.0, 0.0))
+  expect saved(tab).cake.pieces()[0].place.shift.x.is_near(-5.0, 0.1)
+}
+
 // A level strip weighs 127 g through the middle, and 121 g at 30 mm from it.
 test "close up, the knife's band follows the pointer, and a press beside it draws a new line" {
   tab = open_closer()
