@@ -1,5 +1,10 @@
+import json
+import random
 import test_tabs { BrowserTab, css, open_tab }
 import ./player { eat_first_strip, color_at, drag, gauges, get_verdict }
+import ./rules/game { Game }
+import ./rules/helpers { upright_strip }
+import ./rules/plane { Point, origin, polar, slide, turn_about }
 
 with test_tabs
 
@@ -57,4 +62,40 @@ test "a seam that only just passed is pointed out when the next year begins" {
   tab.click("On to year 2")
   expect tab.count(css(".risk-now")) == 1
   expect tab.is_visible("She'll see the old flaw that's ringed in red. Cut so that you eat it.")
+}
+
+// The gap is 6 mm wide, which is amber, and the push makes some of its flaws red. Spots are on the
+// screen, from -140 to 140, and an arrow's middle is 9 from the edge.
+test "wherever a ring is, the close view has the ring or an arrow of its color toward it" {
+  set_time_limit(3m)
+  var rng = random.new(0), colors = Set<Bool>()
+  tab = open_tab("/")
+  tab.click("Closer")
+  for _ in 0..8 {
+    angle = 7.0 * rng.float()
+    var opened = Game(10)
+    opened.eat(upright_strip(70.0 * rng.float(), 6).moved(turn_about(origin, angle)))
+    opened.push(0, slide(polar(angle).perpendicular() * 2.0 * rng.float()), :key)
+    tab.store(:local, "game", json.encode(opened))
+    tab.reload()
+
+    var arrows = List<Point>()
+    for ring in spaced_out(opened.flaws().filter(it => it.tenths > 55)) {
+      spot = (ring.at - opened.cake.center()) * 2.0
+      far = spot.max_abs_component()
+      at = spot * (if far > 141.0 { 131.0 / far } else { 1.0 - 7.5 / spot.length() })
+      if far > 141.0 {
+        // An arrow makes way for a worse flaw's.
+        if arrows.any(it => distance(it, at) < 15.0) { continue }
+        arrows.push(at)
+        colors.add(ring.tenths > 60)
+      }
+
+      color = color_at(tab, at.x, at.y)
+      wanted = if ring.tenths > 60 { (0xe0, 0x1b, 0x33) } else { (0xff, 0xb0, 0x20) }
+      expect (color.r, color.g, color.b) == wanted
+    }
+  }
+
+  expect colors.size == 2
 }
