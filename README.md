@@ -52,7 +52,8 @@ The brief left these open.
 - It shows 140 mm across in place of 280. Words, rings, handles and the gold knob keep their size on the screen, and so does how near you have to press.
 - It's centered on the middle of the cake when it's switched on, and afresh at each new year, new game and reload, even if another tab did that. Otherwise it holds still.
 - What's under the pointer is what you cut or take hold of, so a drag goes half as many millimeters. The keys and the Turn buttons take the same steps in both views.
-- A handle or a knob that's outside the picture can't be taken hold of. A flaw that's outside it still counts in the measurements, though you can't see its ring.
+- A handle or a knob that's outside the picture can't be taken hold of. A flaw that's outside it still counts in the measurements.
+- A ring whose middle is outside the picture gets a small arrow of its color at the edge, which points toward it. Arrows that would cover each other move along the edge. They show only when the rings do, and a press goes through them.
 - Switching moves no piece, and changes no weight, measurement, rehearsal or Undo. C does nothing during a drag. If the button or another tab switches then, the picture changes when the drag is over.
 - **Her inspection and her verdict always show the whole table,** since she has to point at a flaw that you can see. The button is among the tools, and comes back with them, still on.
 - With the cake near the table's edge, the view reaches past that edge. Pieces and handles still stop there.
@@ -109,7 +110,7 @@ A saved game is checked as it's read. If its weights don't add up, its helping o
 - That the game can be won: a test replays a 14-year game.
 - That her verdict is the one that the hints gave, even if the cake is handed back in the middle of a drag.
 - That putting a rehearsal back returns the knife and keeps the real pushes for Undo, and that a double click only starts or ends one.
-- That the close view holds still, is centered afresh when it should be, and keeps words and handles their size. That a switch leaves the measurements, Undo and a drag alone, and that she points to a flaw that's outside the view.
+- That the close view has an arrow to each ring that's outside it, holds still, is centered afresh when it should be, and keeps words and handles their size. That a switch leaves the measurements, Undo and a drag alone, and that she points to a flaw that's outside the view.
 - That a press takes the piece whose top or side is drawn under it, and that a cut is on the line that was drawn, in either view.
 - That a phone's first screen has all that it should, with a mouse or a touch screen.
 - That the picture holds still during a drag, and that her ring is on the screen at her verdict, on screens of many sizes.

@@ -162,9 +162,14 @@ test "an arrow points to the old flaw that the close view hides, when its ring w
 test "three hidden rings get three arrows, and a press goes through them" {
   set_time_limit(2m)
   tab = open_tab("/")
+  tab.set_frame_rate(10)
   aim_strip(tab, 100.0, 30)
   tab.click("Closer")
   tab.click("Eat 68 g")
+
+  // No ring shows while the portion is being chewed.
+  expect not is_red(color_at(tab, 131.0, 0.0))
+  wait(1s)
   expect gauges(tab) == ["30+ mm", "30+ mm", "0.0 mm"]
   arrows = red_along(tab, false)
   expect arrows.size == 3 and every i, y in [-50.0, 0.0, 50.0] { arrows[i].is_near(y, 2.5) }

@@ -72,7 +72,7 @@ view Help(on.close) {
       <b>"Closer"</b>
       " shows the middle of the cake at twice the size, so a drag goes half as far. Switch it off "
       "and on to center it again. If a handle or the gold knob is out of sight, draw a new line, or "
-      "use the Turn buttons or the keys."
+      "use the Turn buttons or the keys. An arrow at the edge points to each ring that's out of sight."
     </p>
     <h3>"What Mrs. Pruitt measures"</h3>
     <ul>

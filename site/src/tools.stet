@@ -9,8 +9,11 @@ import ./rules/game { smallest_portion }
 import ./rules/knife { Shape, narrowest, widest }
 
 // Each tool's usual hint is also its longest.
-const how_to_aim = "Drag across the cake to aim. Pick a place where both sides of the cut look alike."
-const how_to_push = "Drag a piece to close the gap, and slide it along the seam. Its gold knob turns it."
+const how_to_aim =
+  "Drag across the cake to aim. Pick a place where both sides of the cut look alike."
+
+const how_to_push =
+  "Drag a piece to close the gap, and slide it along the seam. Its gold knob turns it."
 
 pub view Tools() {
   <section class="paper tools" aria-label="Tools">

@@ -6,7 +6,7 @@ import ../rules/plane { Point }
 import ./drawing { Pen, start_over }
 import ./guides { Aim, Grasp, draw_aim, draw_grasp }
 import ./inspection { draw_accusation, draw_glass }
-import ./marks { Mark, draw_mark }
+import ./marks { Mark, draw_marks }
 import ./mouthful { Mouthful, draw_mouthful }
 import ./still_life { draw_pieces, draw_plate }
 import ./textures { Textures }
@@ -29,7 +29,7 @@ pub fn draw(pen: Pen, scene: Scene, textures: Textures) {
   draw_table(pen, scene, textures)
   if scene.grasp is some(grasp) { draw_grasp(pen, grasp, frame) }
   if scene.aim is some(aim) { draw_aim(pen, aim, frame) }
-  for mark in scene.marks { draw_mark(pen, mark, frame) }
+  draw_marks(pen, scene.marks, frame)
   if scene.mouthful is some(bite) { draw_mouthful(pen, bite, textures) }
   if scene.glass is some(at) { draw_glass(pen, at, () => draw_table(pen, scene, textures)) }
   if scene.accused is some(at) { draw_accusation(pen, at) }

@@ -1,6 +1,11 @@
 // The square of the table that the picture shows, and the part of the picture that's on the screen.
 import ./fitting { table_reach }
-import ./plane { Point, origin }
+import ./plane { Point, distance, origin, polar }
+
+// An arrow's middle is this far inside the picture's edge, and this far from any other arrow's.
+// Both are in millimeters of the whole table.
+const arrow_inset = 9.0
+const arrow_spacing = 14.0
 
 // It reaches `reach` millimeters each way from its middle.
 pub data Frame { middle: Point, reach: F64 }
@@ -20,6 +25,25 @@ pub fn Frame.scale(self) -> F64 { @reach / table_reach }
 // Whether something at this place is in the picture, if it keeps this radius on the screen.
 pub fn Frame.shows(self, at: Point, radius: F64) -> Bool {
   (at - @middle).max_abs_component() < @reach + radius * @scale()
+}
+
+// Where an arrow to this place goes, if the place is outside the picture. That's on the way there,
+// or as near along the edge as the `others` leave room for.
+pub fn Frame.arrow_to(self, at: Point, others: [Point]) -> Point? {
+  // A flaw can be on the table's very edge, which mustn't count as outside the whole table.
+  if @shows(at, 0.01) { return none }
+  for step in 0..160 {
+    for side in [1.0, -1.0] {
+      spot = @edge_toward((at - @middle).rotate(polar(0.02 * side * F64(step))))
+      if others.all(it => distance(it, spot) >= arrow_spacing * @scale()) { return spot }
+    }
+  }
+
+  @edge_toward(at - @middle)
+}
+
+fn Frame.edge_toward(self, way: Point) -> Point {
+  @middle + way / way.max_abs_component() * (@reach - arrow_inset * @scale())
 }
 
 // The close view is 140 mm across and centered where it was asked to be, and the whole table
@@ -51,5 +75,6 @@ pub proof fn shows_the_place(down: F64, top: F64, picture: F64, screen: F64, row
   claim if (row - down).abs() <= screen / 2.0 or picture <= screen {
     -0.001 <= top_to_show(down, top, picture, screen) + row <= screen + 0.001
   }
+
   claim if 0.0 <= top <= screen - picture { top_to_show(down, top, picture, screen) == top }
 }
