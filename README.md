@@ -22,6 +22,8 @@ For fine work, **Closer** (C) switches between the whole table and a close view.
 
 ## The rules
 
+Three things must always hold. She objects only to a flaw that's really there and beyond her tolerance, and you can see her point to it. What's under the pointer is what you cut or take hold of, in either view. The picture stays where it is on the screen during a drag, at any screen size.
+
 The brief left these open.
 
 - A portion is at least 40 g. You have to take one each year, and can take more, up to 200 g in all. Shavings thinner than about half a millimeter crumble, and are eaten with the portion.
@@ -61,9 +63,9 @@ The brief left these open.
 
 ### The screen
 
-A press takes hold of what's drawn under it: the gold knob, or a piece by its top or its side. Only from the bare plate does it take the knob or a piece that's near. A new line is the part of your drag where a handle can go, which is up to 132 mm from the plate's middle each way.
+A press takes hold of what's drawn under it: the gold knob, or a piece by its top or its side. A press on the bare plate takes the knob or a piece if one is near. A new line is the part of your drag where a handle can go, which is up to 132 mm from the plate's middle each way.
 
-The picture stays where it is during a drag, at any size of screen. Neither the wheel over it nor a key scrolls the page then.
+During a drag, the page isn't scrolled by the wheel over the picture, or by the arrows and the other keys that scroll.
 
 Handing the cake back scrolls the picture into view, and so does her verdict. If the picture is taller than the screen, that shows the middle of the cake, and then the flaw that she objects to. Her words and the next button may be farther down, and a finger on the picture then scrolls to them.
 

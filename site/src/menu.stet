@@ -78,7 +78,9 @@ view Help(on.close) {
     <ul>
       <li><b>"Notches: "</b> "a gap, a dent in the outline, or a cut side left bare."</li>
       <li>
-        <b>"Icing: "</b> "how far the cut end of a line is from an end across the cut. "
+        <b>"Icing: "</b>
+        "how far the cut end of a line is from an end across the cut, or around the "
+        "corner where two seams cross. "
         "A bend that has lost its tip counts only where the whole line is gone."
       </li>
       <li>
