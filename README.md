@@ -6,8 +6,6 @@ A game in a web page. Steal strips and wedges from a 2,000 g fruitcake, then pus
     stet test           # needs Node 22.15 or later, and Chromium
     stet prove
 
-It's written in Stet, whose pages are experimental. It has only been tried in Chromium.
-
 ## How to play
 
 1. **Cut.** Drag a line across the cake, choose a strip or a wedge and its width, and eat it.
@@ -36,7 +34,6 @@ The brief left these open.
   - A **stray tip of icing** counts like any other end, however small it is. With no partner, that's 30+ mm.
   - The line is 3 mm wide, so a cut that **takes the tip off a bend** may only nick it. Two ends that head toward each other, and aren't on opposite faces, count only for the stretch between them where all of that width was cut away.
   - A **half cherry** is how far its cut side is from one that faces it on another piece, and counts for no more than its thinner part, or than the length of that side.
-  - **Each piece is measured by itself,** so an old seam within a few millimeters of a flaw can make it count for less. With a seam aimed at the flaw, a notch of 7.6 mm became 5.2, a half cherry of 7.3 mm became 3.8, and a break of 23.7 mm became 3.5.
 - The pieces that pass are stuck together by next year, and only the knife parts them.
 - The score leaves out the year in which she notices. If the cake passes at 200 g or less, you've won.
 
@@ -71,6 +68,16 @@ Handing the cake back scrolls the picture into view, and so does her verdict. If
 
 On a phone of 390 by 800, the cake, the three measurements, the year and the score show together without scrolling, and so does Closer while you cut, mend or rehearse.
 
+## Known limits
+
+- One key press or Turn can, rarely, throw a thin piece about 40 mm through its neighbor. Undo takes it back.
+- Where several seams meet within a few millimeters, she can still, rarely, count a break in icing that looks joined.
+- She measures each piece by itself, so an old seam within a few millimeters of a flaw can make it count for less. With a seam aimed at the flaw, a notch of 7.6 mm became 5.2, a half cherry of 7.3 mm became 3.8, and a break of 23.7 mm became 3.5.
+- A reload restores your own scroll position, even if that hides her ring.
+- If two tabs save within a few milliseconds, one tab's move can be lost. A browser that's killed can lose its last minute of moves. If storage is full, the page says so and the game goes on, but a reload loses the moves since it filled. A rehearsal that was never saved, for any of these reasons, is given back by a reload.
+- The page doesn't tell you when it has replaced a damaged save with a new game. The shapes and places of a saved game's pieces are taken on trust.
+- Stet's pages are experimental. The game has only been tried in Chromium, where touch was emulated.
+
 ## What's proved
 
 These are proved of the rules in site/src/rules, for any move that finishes without a panic. They hold within one game, since starting over clears the cake, the score and the album. That each control applies the right rule, and that the page shows the result, is only tested.
@@ -97,7 +104,7 @@ Of the page itself, this much is proved:
 
 ## What's checked as it runs
 
-A saved game is checked as it's read. If its weights don't add up, its helping or its rehearsal is too large, its rehearsal wasn't counted, or it's caught for a flaw within the tolerance, a new game starts. Its shapes and places are taken on trust. If two tabs save within a few milliseconds, one's move can be lost, and a browser that's killed can lose its last minute of moves. A rehearsal that was never saved, for those reasons or because storage is full, is given back by a reload.
+A saved game is checked as it's read. If its weights don't add up, its helping or its rehearsal is too large, its rehearsal wasn't counted, or it's caught for a flaw within the tolerance, a new game starts.
 
 ## What's only tested
 
