@@ -1,6 +1,5 @@
-import json
 import test_tabs { css, open_tab, wait }
-import ./player { drag, get_verdict, ledger, pass_first_year }
+import ./player { drag, get_verdict, ledger, pass_first_year, save_game }
 import ./rules/champion
 import ./rules/plane { point }
 import ./rules/polygon
@@ -34,7 +33,7 @@ test "each year that passes adds its picture and its helping" {
 
 test "each picture is of its own year, so a late one is smaller" {
   tab = open_tab("/")
-  tab.store(:local, "game", json.encode(champion.mended_in(14)))
+  save_game(tab, champion.mended_in(14))
   wait(50ms)
   (first, last) = (css(".album li:first-child canvas"), css(".album li:last-child canvas"))
   size = tab.bounding_box(first).width
@@ -49,7 +48,7 @@ test "each picture is of its own year, so a late one is smaller" {
 // row through that middle, except near the rim, where the cake's side and its shadow are drawn.
 test "each picture is as wide as the cake that passed that year" {
   tab = open_tab("/")
-  tab.store(:local, "game", json.encode(champion.mended_in(14)))
+  save_game(tab, champion.mended_in(14))
   get_verdict(tab)
   for year in [1, 2, 7, 14] {
     cake = champion.mended_in(year).cake.matured()

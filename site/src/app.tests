@@ -1,9 +1,8 @@
-import json
 import random
-import test_tabs { BrowserTab, css, open_blank_tab, open_tab, wait }
+import test_tabs { BrowserTab, css, open_tab, wait }
 import ./player {
   aim_strip, eat_first_strip, finger_down, finger_move, gauges, get_verdict, open_screen,
-  pass_first_year, point_at,
+  pass_first_year, point_at, save_game,
 }
 import ./rules/champion
 
@@ -37,10 +36,7 @@ fn expect_all_in_view(tab: BrowserTab) {
 
 test "a phone shows the cake, the measurements, the year and the score together" {
   set_time_limit(2m)
-  tab = open_blank_tab()
-  if each(false, true) { tab.add_touch_screen() }
-  tab.resize(390, 800)
-  tab.visit("/")
+  tab = open_screen(390, 800, is_touch: each(false, true))
   expect_all_in_view(tab)
   tab.press("r")
   expect_all_in_view(tab)
@@ -50,7 +46,7 @@ test "a phone shows the cake, the measurements, the year and the score together"
 
   // A late year has a long score, a best score and a full album.
   tab.store(:local, "best", "1874")
-  tab.store(:local, "game", json.encode(champion.mended_in(13)))
+  save_game(tab, champion.mended_in(13))
   tab.reload()
   expect_all_in_view(tab)
   get_verdict(tab)
@@ -63,10 +59,7 @@ test "a phone shows the cake, the measurements, the year and the score together"
 
 test "a phone's first screen has Closer too, which is still on after a reload" {
   set_time_limit(2m)
-  tab = open_blank_tab()
-  if each(false, true) { tab.add_touch_screen() }
-  tab.resize(390, 800)
-  tab.visit("/")
+  tab = open_screen(390, 800, is_touch: each(false, true))
   tab.click("Closer")
   for is_rehearsing in [false, true] {
     if is_rehearsing { tab.press("r") }
@@ -77,7 +70,7 @@ test "a phone's first screen has Closer too, which is still on after a reload" {
     expect is_on_phone_screen(tab, ".closer")
   }
 
-  tab.store(:local, "game", json.encode(champion.mended_in(12)))
+  save_game(tab, champion.mended_in(12))
   expect_all_in_view(tab)
   expect is_on_phone_screen(tab, ".closer")
 }

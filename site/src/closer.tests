@@ -1,9 +1,9 @@
 // Places here are spots on the screen, from -140 to 140 across the picture in either view.
-import json
 import test_tabs { BrowserTab, TestColor, css, open_tab, wait }
 import ./player {
-  aim_strip, color_at, drag, eat_first_strip, gauges, get_verdict, ledger, point_at, rehearsals,
-  rehearse_first_strip, sight_at,
+  aim_strip, close_first_gap, color_at, drag, eat_first_strip, gauges, get_verdict, ledger,
+  point_at, press_times, rehearsals, rehearse_first_strip, save_game, saved_game, sight_at,
+  start_drag,
 }
 import ./rules/champion
 import ./rules/game { Game }
@@ -67,7 +67,7 @@ test "the same drag moves a piece half as far, and the view holds still" {
 test "the arrows take the same steps, and switching keeps the measurements and Undo" {
   tab = open_closer()
   eat_first_strip(tab)
-  for _ in 0..3 { tab.press("left") }
+  press_times(tab, "left", 3)
   expect gauges(tab) == ["7.0 mm", "7.8 mm", "4.0 mm"]
   tab.click("Closer")
   expect gauges(tab) == ["7.0 mm", "7.8 mm", "4.0 mm"]
@@ -137,7 +137,7 @@ test "an arrow points to the old flaw that the close view hides, when its ring w
   set_time_limit(2m)
   tab = open_tab("/")
   eat_first_strip(tab)
-  drag(tab, (50.0, 0.0), (35.0, 0.0))
+  close_first_gap(tab)
   for key in ["e", "right", "right", "up"] { tab.press(key) }
   tab.click("Closer")
   get_verdict(tab)
@@ -175,7 +175,7 @@ test "three hidden rings get three arrows, and a press goes through them" {
   expect arrows.size == 3 and every i, y in [-50.0, 0.0, 50.0] { arrows[i].is_near(y, 2.5) }
 
   drag(tab, (131.0, 0.0), (121.0, 0.0))
-  expect saved(tab).cake.pieces()[0].place.shift.x.is_near(-5.0, 0.1)
+  expect saved_game(tab).cake.pieces()[0].place.shift.x.is_near(-5.0, 0.1)
 }
 
 // A level strip weighs 127 g through the middle, and 121 g at 30 mm from it.
@@ -211,10 +211,6 @@ test "a handle that's outside the picture isn't taken hold of" {
   expect tab.is_enabled("Eat 127 g")
 }
 
-fn saved(tab: BrowserTab) -> Game {
-  json.decode<Game>(tab.stored(:local, "game") else panic("nothing was saved"))
-}
-
 // The halves are moved 20 mm apart, above and below the middle. The upper one's side then reaches
 // from y = -15 to -6, and the lower one's top starts at 15.
 test "close up, a piece is taken by its top or its side, and not from the bare plate" {
@@ -224,11 +220,11 @@ test "close up, a piece is taken by its top or its side, and not from the bare p
   game.eat(Knife { ..upright_strip(0.0, 10), from: point(120.0, 0.0), to: point(-120.0, 0.0) })
   for index, down in [10.0, -10.0] { game.push(index, slide(point(0.0, down)), :key) }
   tab = open_tab("/")
-  tab.store(:local, "game", json.encode(game))
+  save_game(tab, game)
   tab.click("Closer")
   drag(tab, (0.0, y), (20.0, y))
   if taken is some(index) { game.push(index, slide(point(10.0, 0.0)), :hand) }
-  for i, chunk in saved(tab).cake.chunks {
+  for i, chunk in saved_game(tab).cake.chunks {
     expect distance(chunk.hull()[0], game.cake.chunks[i].hull()[0]) < 0.1
   }
 }
@@ -289,13 +285,13 @@ test "a new game is centered afresh, wherever it was started" {
   set_time_limit(2m)
   tab = open_tab("/")
   eat_first_strip(tab)
-  drag(tab, (50.0, 0.0), (35.0, 0.0))
+  close_first_gap(tab)
   tab.click("Closer")
   if each(false, true) {
     tab.click("New cake")
     tab.click("Give it up")
   } else {
-    tab.store(:local, "game", json.encode(Game(10)))
+    save_game(tab, Game(10))
   }
 
   expect has_whole_cherry_in_middle(tab)
@@ -305,7 +301,7 @@ test "another tab's switch is followed here, on the cake as it lies" {
   set_time_limit(2m)
   tab = open_tab("/")
   eat_first_strip(tab)
-  drag(tab, (50.0, 0.0), (35.0, 0.0))
+  close_first_gap(tab)
   open_tab("/").click("Closer")
   wait(100ms)
   expect is_closer(tab) and has_cherry_at(tab, 0.0)
@@ -322,9 +318,7 @@ test "C switches views once for each press, and not during a drag" {
   }
 
   tab.key_up("c")
-  point_at(tab, 70.0, -60.0)
-  tab.pointer_down()
-  point_at(tab, 70.0, 60.0)
+  start_drag(tab, (70.0, -60.0), (70.0, 60.0))
   tab.press("c")
   tab.pointer_up()
   expect is_closer(tab) and tab.is_enabled("Eat 119 g")
@@ -337,9 +331,7 @@ test "a switch in the middle of a drag moves nothing, and shows when the drag is
   set_time_limit(2m)
   tab = open_tab("/")
   eat_first_strip(tab)
-  point_at(tab, 50.0, 0.0)
-  tab.pointer_down()
-  point_at(tab, 48.0, 0.0)
+  start_drag(tab, (50.0, 0.0), (48.0, 0.0))
   if each(false, true) {
     tab.press_in("Closer", "enter")
   } else {
@@ -399,12 +391,12 @@ test "close up, a cut is on the line that was drawn, even from beyond the table'
   center = game.cake.center()
   expect center.x + 136.0 / 2.0 > 150.0
   tab = open_closer()
-  tab.store(:local, "game", json.encode(game))
+  save_game(tab, game)
   tab.click("Strip")
   tab.type("Width", "18")
   drag(tab, from, to)
   tab.click("Rehearse")
-  knife = (saved(tab).rehearsal else panic("it wasn't rehearsed")).knife
+  knife = (saved_game(tab).rehearsal else panic("it wasn't rehearsed")).knife
   drawn = Segment {
     from: center + point(from.0, from.1) / 2.0,
     to: center + point(to.0, to.1) / 2.0,

@@ -1,11 +1,7 @@
 import test_tabs { BrowserTab, css, open_tab }
-import ./player { eat_first_strip, gauges, get_verdict, point_at, sight_at }
+import ./player { eat_first_strip, gauges, get_verdict, press_times, sight_at, start_drag }
 
 with test_tabs
-
-fn press_times(tab: BrowserTab, key: Str, count: Int) {
-  for _ in 0..count { tab.press(key) }
-}
 
 test "a wedge can be cut, closed and handed back with the keyboard" {
   tab = open_tab("/")
@@ -47,9 +43,7 @@ test "the arrows move the knife, unless the slider has the focus" {
 test "Escape drops a drag, and other keys wait until it's over" {
   tab = open_tab("/")
   eat_first_strip(tab)
-  point_at(tab, 50.0, 0.0)
-  tab.pointer_down()
-  point_at(tab, 40.0, 0.0)
+  start_drag(tab, (50.0, 0.0), (40.0, 0.0))
   tab.press("n")
   expect gauges(tab)[0] == "0.0 mm"
   tab.press("escape")

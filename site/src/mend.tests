@@ -1,7 +1,6 @@
-import json
 import random
 import test_tabs { BrowserTab, open_tab }
-import ./player { eat_first_strip, drag, finger_down, finger_move, ledger, point_at, sight_at }
+import ./player { drag, eat_first_strip, finger_down, finger_move, ledger, saved_game, sight_at }
 import ./rules/plane { Point, distance }
 
 with test_tabs
@@ -76,8 +75,7 @@ test "a second helping comes out of the same appetite, and can't be undone" {
 }
 
 fn saved_corners(tab: BrowserTab) -> List<Point> {
-  saved = json.decode<Game>(tab.stored(:local, "game") else panic("nothing was saved"))
-  saved.cake.pieces().flat_map(it => it.outline())
+  saved_game(tab).cake.pieces().flat_map(it => it.outline())
 }
 
 fn has_moved(before: [Point], after: [Point]) -> Bool {

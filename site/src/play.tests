@@ -1,8 +1,7 @@
-import json
 import test_tabs { BrowserTab, css, open_tab, wait }
 import ./player {
   aim_strip, close_first_gap, drag, eat_first_strip, finger_down, finger_move, gauges, get_verdict,
-  ledger, pass_first_year, rehearsals, rehearse_first_strip,
+  ledger, pass_first_year, press_times, rehearsals, rehearse_first_strip, save_game, saved_game,
 }
 import ./rules/champion
 import ./rules/game { Refusal }
@@ -13,7 +12,7 @@ with test_tabs
 test "a reload keeps what was eaten, and where the pieces were pushed" {
   tab = open_tab("/")
   tab.click("Eat 127 g")
-  drag(tab, (50.0, 0.0), (35.0, 0.0))
+  close_first_gap(tab)
   tab.reload()
   expect ledger(tab) == ["0 g", "127 g", "1,873 g", "2,000 g"]
   expect gauges(tab) == ["0.0 mm", "3.5 mm", "0.0 mm"] and tab.is_enabled("Hand it back")
@@ -76,11 +75,11 @@ test "a drag doesn't carry over to a cake that another tab has changed" {
   expect gauges(tab)[0] == "11.0 mm" and gauges(other)[0] == "11.0 mm"
 }
 
-// Changes the saved game as another tab would, while this one is frozen and doesn't hear of it.
+// Makes a move in another tab, which this one doesn't hear of.
 fn behind_its_back(tab: BrowserTab, change: fn(edit Game) fails Refusal) {
-  var newest = json.decode<Game>(tab.stored(:local, "game") else panic("nothing was saved"))
+  var newest = saved_game(tab)
   change(edit newest)
-  tab.store(:local, "game", json.encode(newest), is_heard: false)
+  save_game(tab, newest, is_heard: false)
 }
 
 // The second strip weighs 55 g. The first key makes the tab catch up.
@@ -108,7 +107,7 @@ test "Undo can't take back a verdict that this tab hasn't heard of" {
 
 test "New cake doesn't erase a game that this tab hasn't heard of" {
   tab = open_tab("/")
-  tab.store(:local, "game", json.encode(champion.mended_in(9)), is_heard: false)
+  save_game(tab, champion.mended_in(9), is_heard: false)
   tab.click("New cake")
   tab.reload()
   expect tab.texts(css(".year")) == ["Year 9"]
@@ -117,7 +116,7 @@ test "New cake doesn't erase a game that this tab hasn't heard of" {
 test "a neat cake on screen doesn't hand back an open one that this tab hasn't heard of" {
   tab = open_tab("/")
   tab.click("Eat 127 g")
-  drag(tab, (50.0, 0.0), (35.0, 0.0))
+  close_first_gap(tab)
   behind_its_back(tab, (edit it) => it.eat(upright_strip(-50.0, 6)))
   tab.click("Hand it back")
   expect ledger(tab)[1] == "194 g" and tab.is_enabled("Hand it back anyway")
@@ -195,7 +194,7 @@ test "catching up with a rehearsal doesn't use up a real Undo" {
   control = each("Undo", "Hand it back anyway")
   tab = open_tab("/")
   eat_first_strip(tab)
-  for _ in 0..2 { tab.press("left") }
+  press_times(tab, "left", 2)
   behind_its_back(tab, (edit it) => it.rehearse(upright_strip(-50.0, 6)))
   tab.click(control)
   tab.click("Put it back")
@@ -262,9 +261,9 @@ test "in a tab that's behind, a control only brings it up to date" {
   var newest = champion.mended_in(2)
   if control == :next_year { newest.hand_back() }
   if is_in_rehearsal(control) { newest.rehearse(upright_strip(0.0, 4)) }
-  tab.store(:local, "game", json.encode(newest), is_heard: false)
+  save_game(tab, newest, is_heard: false)
   use(tab, control)
-  expect json.decode<Game>(tab.stored(:local, "game") else "") == newest
+  expect saved_game(tab) == newest
   expect tab.texts(css(".year")) == ["Year 2"] and ledger(tab)[2] == "1,739 g"
 }
 
@@ -278,7 +277,7 @@ test "a new cake can't lower a best score that this tab hasn't heard of" {
 
 test "a new cake keeps the score of a year that this tab hasn't heard of" {
   tab = open_tab("/")
-  tab.store(:local, "game", json.encode(champion.mended_in(2)), is_heard: false)
+  save_game(tab, champion.mended_in(2), is_heard: false)
   tab.click("New cake")
   tab.click("New cake")
   tab.click("Give it up")
@@ -305,7 +304,7 @@ test "and when storage fills up in the middle of a year" {
   tab = open_tab("/")
   eat_first_strip(tab)
   tab.set_storage_full(true)
-  drag(tab, (50.0, 0.0), (35.0, 0.0))
+  close_first_gap(tab)
   get_verdict(tab)
   tab.click("New cake")
   tab.click("Give it up")

@@ -1,6 +1,8 @@
 // What a player does and sees, in millimeters from the middle of the plate. In the close view, the
 // same numbers are the same spots on the screen.
+import json
 import test_tabs { BrowserTab, TestColor, css, open_blank_tab, wait }
+import ./rules/game { Game }
 
 pub fn open_screen(width: Int, height: Int, is_touch: Bool = true) -> BrowserTab {
   tab = open_blank_tab()
@@ -8,6 +10,15 @@ pub fn open_screen(width: Int, height: Int, is_touch: Bool = true) -> BrowserTab
   tab.resize(width, height)
   tab.visit("/")
   tab
+}
+
+pub fn saved_game(tab: BrowserTab) -> Game {
+  json.decode<Game>(tab.stored(:local, "game") else panic("nothing was saved"))
+}
+
+// Saves a game as another tab would. A tab that's frozen doesn't hear of it.
+pub fn save_game(tab: BrowserTab, game: Game, is_heard: Bool = true) {
+  tab.store(:local, "game", json.encode(game), is_heard: is_heard)
 }
 
 fn to_pixels(tab: BrowserTab, millimeters: F64) -> F64 {
@@ -26,10 +37,15 @@ pub fn finger_move(tab: BrowserTab, x: F64, y: F64, finger: Int = 1) {
   tab.finger_move(css("#board"), to_pixels(tab, x), to_pixels(tab, y), finger: finger)
 }
 
-pub fn drag(tab: BrowserTab, from: (F64, F64), to: (F64, F64)) {
+// Drags, and keeps holding.
+pub fn start_drag(tab: BrowserTab, from: (F64, F64), to: (F64, F64)) {
   point_at(tab, from.0, from.1)
   tab.pointer_down()
   point_at(tab, to.0, to.1)
+}
+
+pub fn drag(tab: BrowserTab, from: (F64, F64), to: (F64, F64)) {
+  start_drag(tab, from, to)
   tab.pointer_up()
 }
 
@@ -69,7 +85,7 @@ pub fn get_verdict(tab: BrowserTab) {
 // Eats the 127 g strip that the knife starts on, and gets away with it.
 pub fn pass_first_year(tab: BrowserTab) {
   eat_first_strip(tab)
-  drag(tab, (50.0, 0.0), (35.0, 0.0))
+  close_first_gap(tab)
   get_verdict(tab)
 }
 

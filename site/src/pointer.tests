@@ -1,18 +1,13 @@
 // What's under the pointer is what it cuts or takes hold of. Places here are on the table, in
 // either view.
-import json
 import random
 import test_tabs { BrowserTab, open_tab }
-import ./player { aim_level_strip }
+import ./player { aim_level_strip, save_game, saved_game }
 import ./rules/game { Game }
 import ./rules/helpers { painted_at, upright_strip }
 import ./rules/plane { origin, polar }
 
 with test_tabs
-
-fn saved_game(tab: BrowserTab) -> Game {
-  json.decode<Game>(tab.stored(:local, "game") else panic("nothing was saved"))
-}
 
 // Drags in a picture that's centered on the plate, and gives how far each chunk's first corner
 // went, in whole millimeters.
@@ -81,7 +76,7 @@ test "whichever way a gap lies, a press takes the piece that's drawn under it" {
         continue
       }
 
-      tab.store(:local, "game", json.encode(opened))
+      save_game(tab, opened)
       shifts = shifts_by(tab, zoom, at, along * 5.0)
       expect shifts[drawn] != origin and shifts[1 - drawn] == origin
       taken += 1
@@ -105,7 +100,7 @@ test "wherever a drag starts and ends, the knife is on the line that was drawn" 
     start = way / way.max_abs_component() * (139.0 - 15.0 * rng.float())
     end = start.mix(polar(7.0 * rng.float(), 40.0), 1.0 + 1.5 * rng.float())
 
-    tab.store(:local, "game", json.encode(Game(10)))
+    save_game(tab, Game(10))
     tab.reload()
 
     // This puts the knife out of the way, so that the drag can't take hold of it.

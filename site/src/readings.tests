@@ -1,7 +1,6 @@
-import json
 import random
 import test_tabs { BrowserTab, css, open_tab }
-import ./player { eat_first_strip, color_at, drag, gauges, get_verdict }
+import ./player { close_first_gap, color_at, eat_first_strip, gauges, get_verdict, save_game }
 import ./rules/game { Game }
 import ./rules/helpers { upright_strip }
 import ./rules/plane { Point, origin, polar, slide, turn_about }
@@ -27,7 +26,7 @@ test "the gauges follow the cake as a gap is opened and closed" {
   expect tab.texts(css(".risk-now > :first-child")) == ["Notches", "Icing"]
   expect tab.attribute(css(".gauge:first-child .bar div"), "style") == "width: 83%;"
 
-  drag(tab, (50.0, 0.0), (35.0, 0.0))
+  close_first_gap(tab)
   expect gauges(tab) == ["0.0 mm", "3.5 mm", "0.0 mm"]
   expect tab.count(css(".risk-safe")) == 3 and tab.has_text(css(".hint"), "That will pass.")
 }
@@ -76,7 +75,7 @@ test "wherever a ring is, the close view has the ring or an arrow of its color t
     var opened = Game(10)
     opened.eat(upright_strip(70.0 * rng.float(), 6).moved(turn_about(origin, angle)))
     opened.push(0, slide(polar(angle).perpendicular() * 2.0 * rng.float()), :key)
-    tab.store(:local, "game", json.encode(opened))
+    save_game(tab, opened)
     tab.reload()
 
     var arrows = List<Point>()

@@ -1,20 +1,14 @@
-import json
 import test_tabs { BrowserTab, css, open_tab, wait }
 import ./player {
   aim_strip, close_first_gap, drag, eat_first_strip, gauges, get_verdict, ledger, pass_first_year,
-  point_at, rehearsals, rehearse_first_strip, sight_at,
+  point_at, rehearsals, rehearse_first_strip, saved_game, sight_at, start_drag,
 }
 import ./rules/cake { Cake }
-import ./rules/game { Game }
 
 with test_tabs
 
 const untouched: List<Text> = ["0 g", "0 g", "2,000 g", "2,000 g"]
 const closed: List<Text> = ["0.0 mm", "3.5 mm", "0.0 mm"]
-
-fn saved(tab: BrowserTab) -> Game {
-  json.decode<Game>(tab.stored(:local, "game") else panic("nothing was saved"))
-}
 
 test "a rehearsal shows how a cut closes, and changes nothing real" {
   tab = open_tab("/")
@@ -58,7 +52,7 @@ test "putting it back restores the uncut cake, and the knife" {
   aim_strip(tab, -50.0, 6)
   tab.click("Wedge")
   tab.click("Put it back")
-  expect saved(tab).cake == Cake() and ledger(tab) == untouched
+  expect saved_game(tab).cake == Cake() and ledger(tab) == untouched
   expect tab.is_enabled("Eat 125 g") and tab.is_visible("10 mm")
   expect rehearsals(tab) == ["2 rehearsals left this year"] and tab.is_disabled("Hand it back")
 }
@@ -87,7 +81,7 @@ test "after a real bite, putting it back leaves the real pushes for Undo" {
   tab = open_tab("/")
   eat_first_strip(tab)
   close_first_gap(tab)
-  real = saved(tab).cake
+  real = saved_game(tab).cake
   aim_strip(tab, -50.0, 10)
   expect tab.is_disabled("Eat 110 g") and tab.is_disabled("Rehearse")
   expect rehearsals(tab) == ["3 rehearsals left this year"]
@@ -99,7 +93,7 @@ test "after a real bite, putting it back leaves the real pushes for Undo" {
   drag(tab, (-75.0, 0.0), (-65.0, 0.0))
   expect tab.is_enabled("Undo")
   tab.click("Put it back")
-  expect ledger(tab)[1] == "127 g" and gauges(tab) == closed and saved(tab).cake == real
+  expect ledger(tab)[1] == "127 g" and gauges(tab) == closed and saved_game(tab).cake == real
   expect tab.is_enabled("Eat 67 g")
 
   tab.click("Push")
@@ -136,11 +130,11 @@ test "Undo takes back a rehearsal's pushes, and none is left for the next or for
   close_first_gap(tab)
   aim_strip(tab, -50.0, 6)
   tab.click("Rehearse")
-  opened = saved(tab)
+  opened = saved_game(tab)
   tab.click("Turn left")
-  expect saved(tab) != opened
+  expect saved_game(tab) != opened
   tab.click("Undo")
-  expect saved(tab) == opened and tab.is_disabled("Undo")
+  expect saved_game(tab) == opened and tab.is_disabled("Undo")
 
   tab.click("Turn left")
   tab.click("Put it back")
@@ -187,7 +181,7 @@ test "R rehearses, B puts it back and F does it for real, and a second press doe
   expect gauges(tab)[0] == "8.0 mm"
 
   for key in ["b", "b"] { tab.press(key) }
-  expect rehearsals(tab) == ["2 rehearsals left this year"] and saved(tab).cake == Cake()
+  expect rehearsals(tab) == ["2 rehearsals left this year"] and saved_game(tab).cake == Cake()
   for key in ["r", "f", "f"] { tab.press(key) }
   expect rehearsals(tab) == ["1 rehearsal left this year"] and ledger(tab)[1] == "127 g"
 }
@@ -202,16 +196,10 @@ test "R does nothing while the knife is put down, though its portion would fit" 
   expect rehearsals(tab) == ["67 g lifted out", "2 rehearsals left this year"]
 }
 
-fn hold(tab: BrowserTab, from: (F64, F64), to: (F64, F64)) {
-  point_at(tab, from.0, from.1)
-  tab.pointer_down()
-  point_at(tab, to.0, to.1)
-}
-
 test "a gap that's held closed stays closed, if it's done for real before the drag ends" {
   tab = open_tab("/")
   rehearse_first_strip(tab)
-  hold(tab, (50.0, 0.0), (35.0, 0.0))
+  start_drag(tab, (50.0, 0.0), (35.0, 0.0))
   tab.press("f")
   point_at(tab, 70.0, 20.0)
   tab.pointer_up()
@@ -227,7 +215,7 @@ test "whatever is being held, her verdict on the real cake is the one that the r
   tab = open_tab("/")
   rehearse_first_strip(tab)
   close_first_gap(tab)
-  hold(tab, (from, 0.0), to)
+  start_drag(tab, (from, 0.0), to)
   (sizes, would_pass) = (gauges(tab), tab.has_text(css(".hint"), "That would pass"))
   expect sizes != closed and would_pass == (to.0 == 52.0)
 
@@ -243,21 +231,21 @@ test "putting it back drops a drag, which doesn't carry over to the real cake" {
   tab = open_tab("/")
   eat_first_strip(tab)
   close_first_gap(tab)
-  real = saved(tab).cake
+  real = saved_game(tab).cake
   aim_strip(tab, -50.0, 6)
   tab.click("Rehearse")
-  hold(tab, (-75.0, 0.0), (-65.0, 0.0))
+  start_drag(tab, (-75.0, 0.0), (-65.0, 0.0))
   tab.press("b")
   point_at(tab, -90.0, 9.0)
   tab.pointer_up()
-  expect saved(tab).cake == real and gauges(tab) == closed and tab.is_enabled("Eat 67 g")
+  expect saved_game(tab).cake == real and gauges(tab) == closed and tab.is_enabled("Eat 67 g")
 }
 
 test "the knife goes back to where the rehearsal began, even while it's being dragged" {
   tab = open_tab("/")
   rehearse_first_strip(tab)
   aim_strip(tab, -50.0, 6)
-  hold(tab, (20.0, 30.0), (80.0, 30.0))
+  start_drag(tab, (20.0, 30.0), (80.0, 30.0))
   tab.press("b")
   wait(100ms)
   tab.pointer_up()
@@ -267,7 +255,7 @@ test "the knife goes back to where the rehearsal began, even while it's being dr
 test "F and B leave a real drag alone" {
   tab = open_tab("/")
   eat_first_strip(tab)
-  hold(tab, (50.0, 0.0), (35.0, 0.0))
+  start_drag(tab, (50.0, 0.0), (35.0, 0.0))
   for key in ["f", "b"] { tab.press(key) }
   expect gauges(tab) == closed
   tab.press("escape")

@@ -1,9 +1,9 @@
-import json
 import random
 import test_tabs { BrowserTab, becomes_true, css, open_tab, wait }
 import ./player {
-  aim_level_strip, aim_strip, color_at, drag, eat_first_strip, finger_down, finger_move, gauges,
-  get_verdict, ledger, open_screen, pass_first_year, point_at, press_times, sight_at,
+  aim_level_strip, aim_strip, close_first_gap, color_at, drag, eat_first_strip, finger_down,
+  finger_move, gauges, get_verdict, ledger, open_screen, pass_first_year, press_times, save_game,
+  saved_game, sight_at, start_drag,
 }
 import ./rules/champion
 import ./rules/flaw { Flaw }
@@ -38,7 +38,7 @@ test "a mended cake passes, and comes back just as it was, to a stricter neighbo
 test "a new year starts with the knife back on the cake" {
   tab = open_tab("/")
   tab.click("Eat 127 g")
-  drag(tab, (50.0, 0.0), (35.0, 0.0))
+  close_first_gap(tab)
   tab.click("Wedge")
   drag(tab, (115.0, -40.0), (115.0, 40.0))
   expect tab.is_disabled("Eat 0 g")
@@ -51,7 +51,7 @@ test "nothing moves, and nothing is given away, while she looks" {
   tab = open_tab("/")
   tab.set_frame_rate(4)
   tab.click("Eat 127 g")
-  drag(tab, (50.0, 0.0), (35.0, 0.0))
+  close_first_gap(tab)
   tab.double_click("Hand it back")
   drag(tab, (50.0, 0.0), (80.0, 0.0))
   expect tab.is_visible("Hold your breath…") and ledger(tab)[0] == "0 g"
@@ -62,9 +62,7 @@ test "nothing moves, and nothing is given away, while she looks" {
 test "a cake that's held closed passes, if it's handed back before the drag ends" {
   tab = open_tab("/")
   eat_first_strip(tab)
-  point_at(tab, 50.0, 0.0)
-  tab.pointer_down()
-  point_at(tab, 35.0, 0.0)
+  start_drag(tab, (50.0, 0.0), (35.0, 0.0))
   expect tab.has_text(css(".hint"), "That will pass.")
   tab.press_in("Hand it back", "enter")
   wait(2s)
@@ -78,10 +76,8 @@ test "whatever is being held, her verdict is the one that the hints gave" {
   (from, to) = each((50.0, (35.0, 0.0)), (50.0, (70.0, 9.0)), (112.0, (112.0, 20.0)))
   tab = open_tab("/")
   eat_first_strip(tab)
-  if is_closed { drag(tab, (50.0, 0.0), (35.0, 0.0)) }
-  point_at(tab, from, 0.0)
-  tab.pointer_down()
-  point_at(tab, to.0, to.1)
+  if is_closed { close_first_gap(tab) }
+  start_drag(tab, (from, 0.0), to)
   (sizes, will_pass) = (gauges(tab), tab.has_text(css(".hint"), "That will pass."))
 
   tab.press_in(css(".hand-back"), "enter")
@@ -110,7 +106,7 @@ test "she rings the flaw that she objects to, and says what it is" {
 // The strip is from x = 0 to 10, so it leaves just half of the middle cherry.
 test "she names a half cherry, and rings it" {
   tab = open_tab("/")
-  for _ in 0..5 { tab.press("right") }
+  press_times(tab, "right", 5)
   tab.click("Eat 127 g")
   drag(tab, (50.0, 0.0), (40.0, 0.0))
   get_verdict(tab)
@@ -173,8 +169,7 @@ test "icing that turns a corner where two seams cross passes" {
 }
 
 fn accused(tab: BrowserTab) -> Flaw {
-  saved = json.decode<Game>(tab.stored(:local, "game") else panic("nothing was saved"))
-  :caught(flaw) = saved.stage else panic("it wasn't caught")
+  :caught(flaw) = saved_game(tab).stage else panic("it wasn't caught")
   flaw
 }
 
@@ -194,7 +189,7 @@ test "on a short screen, her ring is in view when she gives her verdict" {
   )
   tab = open_screen(width, height)
   eat_first_strip(tab)
-  drag(tab, (50.0, 0.0), (35.0, 0.0))
+  close_first_gap(tab)
   press_times(tab, key, 2)
   get_verdict(tab)
   expect tab.is_visible("She's pointing at {words}.")
@@ -221,7 +216,7 @@ test "on a screen of any size, the cake comes into view, and then the flaw, wher
       height = shortest + rng.below(tallest - shortest)
       tab.resize(narrowest + rng.below(widest - narrowest), height)
       robbed = sliced(7.0 * rng.float())
-      tab.store(:local, "game", json.encode(robbed))
+      save_game(tab, robbed)
       tab.click(css(".hand-back"))
       middle = robbed.cake.center().y
       expect is_in_view(tab, height, middle - 50.0, middle + 50.0)
@@ -259,7 +254,7 @@ test "another recipe's icing and cherries are drawn where she looks for them" {
   tab = open_tab("/")
   var opened = Game(4321)
   opened.eat(upright_strip(0.0, 4))
-  tab.store(:local, "game", json.encode(opened))
+  save_game(tab, opened)
   tab.click("Hints")
   topping = Topping(4321)
   for at in topping.cherries.filter(it => it.x.abs() > 15.0) {
@@ -292,7 +287,7 @@ test "the year that she notices doesn't score, and the same cake can be tried ag
 
 test "eating nearly all of the cake wins the game" {
   tab = open_tab("/")
-  tab.store(:local, "game", json.encode(champion.mended_in(14)))
+  save_game(tab, champion.mended_in(14))
   get_verdict(tab)
   expect tab.is_visible("The perfect crime") and tab.count(css(".album li")) == 14
   expect ledger(tab) == ["1,874 g", "0 g", "126 g", "2,000 g"]
