@@ -6,7 +6,7 @@ import ./player {
   start_drag,
 }
 import ./rules/champion
-import ./rules/game { Game }
+import ./rules/game { Game, family_recipe }
 import ./rules/helpers { upright_strip }
 import ./rules/knife { Knife }
 import ./rules/plane { Segment, distance, point, slide }
@@ -216,7 +216,7 @@ test "a handle that's outside the picture isn't taken hold of" {
 test "close up, a piece is taken by its top or its side, and not from the bare plate" {
   set_time_limit(2m)
   (y, taken) = each((-40.0, some(1)), (-13.0, some(1)), (8.0, none), (20.0, some(0)))
-  var game = Game(10)
+  var game = Game(family_recipe)
   game.eat(Knife { ..upright_strip(0.0, 10), from: point(120.0, 0.0), to: point(-120.0, 0.0) })
   for index, down in [10.0, -10.0] { game.push(index, slide(point(0.0, down)), :key) }
   tab = open_tab("/")
@@ -291,7 +291,7 @@ test "a new game is centered afresh, wherever it was started" {
     tab.click("New cake")
     tab.click("Give it up")
   } else {
-    save_game(tab, Game(10))
+    save_game(tab, Game(family_recipe))
   }
 
   expect has_whole_cherry_in_middle(tab)

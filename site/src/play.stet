@@ -4,13 +4,10 @@ import extra/undo { History }
 import ./best
 import ./rules/cake { Cake }
 import ./rules/fitting { Grip }
-import ./rules/game { Game, Recipe }
+import ./rules/game { Game, Recipe, family_recipe }
 import ./rules/knife { Knife }
 import ./rules/moves { Move }
 import ./rules/plane { Motion }
-
-// Everyone's first cake is this one, on which the knife starts in a forgiving place.
-const family_recipe = 10
 
 var pushes = History<Game>.new(max_steps: 200)
 

@@ -3,7 +3,7 @@
 import random
 import test_tabs { BrowserTab, open_tab }
 import ./player { aim_level_strip, save_game, saved_game }
-import ./rules/game { Game }
+import ./rules/game { Game, family_recipe }
 import ./rules/helpers { painted_at, upright_strip }
 import ./rules/plane { origin, polar }
 
@@ -63,7 +63,7 @@ test "whichever way a gap lies, a press takes the piece that's drawn under it" {
   tab = with_level_gap(zoom)
   for _ in 0..8 {
     angle = 7.0 * rng.float()
-    var opened = Game(10)
+    var opened = Game(family_recipe)
     opened.eat(upright_strip(0.0, 4 + rng.below(10)).moved(turn_about(origin, angle)))
     along = polar(angle).perpendicular()
     for _ in 0..4 {
@@ -100,7 +100,7 @@ test "wherever a drag starts and ends, the knife is on the line that was drawn" 
     start = way / way.max_abs_component() * (139.0 - 15.0 * rng.float())
     end = start.mix(polar(7.0 * rng.float(), 40.0), 1.0 + 1.5 * rng.float())
 
-    save_game(tab, Game(10))
+    save_game(tab, Game(family_recipe))
     tab.reload()
 
     // This puts the knife out of the way, so that the drag can't take hold of it.

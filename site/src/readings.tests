@@ -1,7 +1,7 @@
 import random
 import test_tabs { BrowserTab, css, open_tab }
 import ./player { close_first_gap, color_at, eat_first_strip, gauges, get_verdict, save_game }
-import ./rules/game { Game }
+import ./rules/game { Game, family_recipe }
 import ./rules/helpers { upright_strip }
 import ./rules/plane { Point, origin, polar, slide, turn_about }
 
@@ -72,7 +72,7 @@ test "wherever a ring is, the close view has the ring or an arrow of its color t
   tab.click("Closer")
   for _ in 0..8 {
     angle = 7.0 * rng.float()
-    var opened = Game(10)
+    var opened = Game(family_recipe)
     opened.eat(upright_strip(70.0 * rng.float(), 6).moved(turn_about(origin, angle)))
     opened.push(0, slide(polar(angle).perpendicular() * 2.0 * rng.float()), :key)
     save_game(tab, opened)

@@ -7,6 +7,7 @@ import ./player {
 }
 import ./rules/champion
 import ./rules/flaw { Flaw }
+import ./rules/game { family_recipe }
 import ./rules/helpers { upright_strip }
 import ./rules/plane { origin, polar, slide, turn_about }
 import ./rules/topping { Topping }
@@ -199,7 +200,7 @@ test "on a short screen, her ring is in view when she gives her verdict" {
 
 // A slice has been eaten from any side, and the cake pushed toward that edge of the table.
 fn sliced(angle: F64) -> Game {
-  var robbed = Game(10)
+  var robbed = Game(family_recipe)
   robbed.eat(upright_strip(100.0, 30).moved(turn_about(origin, angle)))
   robbed.push(0, slide(polar(angle, 40.0)), :hand)
   robbed

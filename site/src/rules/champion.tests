@@ -1,5 +1,5 @@
 // A whole game on the family cake, which a search found. It shows that the game can be won.
-import ./game { Game }
+import ./game { Game, family_recipe }
 import ./helpers { Stroke }
 import ./plane { angle_between, slide, turn_about }
 
@@ -25,7 +25,7 @@ const heists: List<Heist> = [
 
 // The game just before the cake is handed back in this year, from 1 to 14.
 pub fn mended_in(year: Int) -> Game {
-  var game = Game(10)
+  var game = Game(family_recipe)
   for heist in heists[..year] {
     game.hand_back()
     game.start_next_year()

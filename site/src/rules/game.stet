@@ -17,6 +17,9 @@ pub type Rehearsals = Int where 0 <= it <= rehearsals_a_year
 
 pub type Recipe = Int where 1 <= it <= 9999
 
+// Everyone's first cake is this one, on which the knife starts in a forgiving place.
+pub const family_recipe = 10
+
 pub type Stage = carving | passed | caught(Flaw)
 pub Stage is Json
 

@@ -50,7 +50,7 @@ test "an old seam that passed can fail once she looks harder" {
 // The strip goes just past the middle of a bend in the flower, and leaves over a third of its
 // width.
 test "she doesn't object to a line of icing that's only nicked" {
-  var game = Game(10)
+  var game = Game(family_recipe)
   steal(edit game, 39.0, 4)
   game.hand_back()
   expect game.stage == :passed
@@ -116,7 +116,7 @@ test "a careful thief can win, and there's no year after that" {
 }
 
 test "a rehearsal that's done for real leaves the cake that eating would have" {
-  var game = Game(10), unrehearsed = Game(10)
+  var game = Game(family_recipe), unrehearsed = Game(family_recipe)
   game.rehearse(upright_strip(0.0, 10))
   close(edit game, 10)
   expect game.cake == Cake() and game.lifted() == 127 and game.helping() == 0
@@ -128,7 +128,7 @@ test "a rehearsal that's done for real leaves the cake that eating would have" {
 }
 
 test "in a rehearsal, nothing is eaten or handed back, and Undo can't reach the real cake" {
-  var game = Game(10)
+  var game = Game(family_recipe)
   game.eat(upright_strip(0.0, 4))
   unpushed = game
   close(edit game, 4)
@@ -147,7 +147,7 @@ test "in a rehearsal, nothing is eaten or handed back, and Undo can't reach the 
 }
 
 test "what's lifted out and what's been eaten share the year's 200 g" {
-  var game = Game(10)
+  var game = Game(family_recipe)
   expect game.lift_out(upright_strip(0.0, 4)) fails Refusal.not_rehearsing
   game.eat(upright_strip(0.0, 4))
   expect game.rehearse(upright_strip(-50.0, 14)) fails Refusal.too_large

@@ -6,6 +6,7 @@ import ./cake { Cake }
 import ./champion
 import ./fitting { Grip, settle }
 import ./flaw { Flaw, Kind, worst }
+import ./game { family_recipe }
 import ./helpers { Stroke, strip_and_slide, worst_size }
 import ./knife { Knife }
 import ./neighbor { inspect }
@@ -86,11 +87,13 @@ test "a second measurement agrees with hers, on any wrecked cake" (recipe: u8, t
 
 test "a second measurement agrees with hers, through a winning game" {
   set_time_limit(2m)
-  for year in [1, 5, 10, 14] { expect_agreement(champion.mended_in(year).cake, 10) }
+  for year in [1, 5, 10, 14] {
+    expect_agreement(champion.mended_in(year).cake, family_recipe)
+  }
 }
 
 test "the second measurement confirms nothing on a sound rim, an unbroken line or a whole cherry" {
-  topping = Topping(10)
+  topping = Topping(family_recipe)
   survey = Survey(strip_and_slide(30.0, 10, 0.0, 0.0).pieces(), topping)
   for at in [point(-100.0, 0.0), point(-91.0, 0.0), origin] {
     for kind in Kind.all {
@@ -101,9 +104,9 @@ test "the second measurement confirms nothing on a sound rim, an unbroken line o
 
 test "the second measurement refuses a real flaw at the wrong size, place or kind" {
   cake = strip_and_slide(0.0, 10, -7.0, 2.0)
-  survey = Survey(cake.pieces(), Topping(10))
+  survey = Survey(cake.pieces(), Topping(family_recipe))
   for kind in Kind.all {
-    flaw = worst(inspect(cake, 10).filter(it => it.kind == kind)) else panic("no flaw")
+    flaw = worst(inspect(cake, family_recipe).filter(it => it.kind == kind)) else panic("no flaw")
     expect survey.confirms(flaw)
     expect not survey.confirms(Flaw { ..flaw, tenths: flaw.tenths + 2 })
     expect not survey.confirms(Flaw { ..flaw, at: flaw.at + point(0.5, 0.0) })
@@ -270,7 +273,7 @@ test "however an old seam lies behind it, a line that stops has no partner" (see
 // The keys move the knife by whole millimeters, which takes it exactly through corners of the
 // icing.
 test "seams along whole millimeters, with nothing taken, leave the icing whole" {
-  topping = Topping(10)
+  topping = Topping(family_recipe)
   for x in [-91.0, 0.0, 91.0] {
     for y in [-91.0, 0.0, 91.0] {
       upright = divide([whole_cake()], Line { through: point(x, y), normal: polar(0.0) })
