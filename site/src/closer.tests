@@ -92,15 +92,13 @@ fn has_cherry_at(tab: BrowserTab, x: F64) -> Bool {
   [-10.0, -6.0, 6.0, 10.0].map(it => sight_at(tab, x + it, 0.0)) == [:cake, :cherry, :cherry, :cake]
 }
 
-fn is_ring_red(color: TestColor) -> Bool { color.r > 200 and color.g < 90 and color.b > 35 }
-
 // The gap is marked on its face at x = 5. The ring's radius is 7.5, and the label, which is 8 high
 // and about 30 wide, starts 9 from its middle.
 test "a mark and its words keep their size" {
   tab = open_tab("/")
   eat_first_strip(tab)
   for x in [5.0, 10.0] {
-    expect is_ring_red(color_at(tab, x, 7.5))
+    expect sight_at(tab, x, 7.5) == :red_mark
     expect sight_at(tab, x + 25.0, 3.0) == :pale and sight_at(tab, x + 25.0, 5.5) == :cake
     expect sight_at(tab, x + 45.0, 0.0) == :cake
     tab.click("Closer")
@@ -117,14 +115,12 @@ test "a label near the edge of the close view goes on the side that has room" {
   expect sight_at(tab, 100.0, -3.0) == :pale
 }
 
-fn is_red(color: TestColor) -> Bool { (color.r, color.g, color.b) == (0xe0, 0x1b, 0x33) }
-
 // The middle of each red patch on a line that runs 9 inside the top edge, or the right-hand one.
 fn red_along(tab: BrowserTab, is_top: Bool) -> List<F64> {
   var patches = List<(Int, Int)>()
   for spot in -60..=60 by 2 {
-    color = if is_top { color_at(tab, F64(spot), -131.0) } else { color_at(tab, 131.0, F64(spot)) }
-    if not is_red(color) { continue }
+    sight = if is_top { sight_at(tab, F64(spot), -131.0) } else { sight_at(tab, 131.0, F64(spot)) }
+    if sight != :red_mark { continue }
     start = if patches.last()?.1 == spot - 2 { patches.remove(patches.size - 1).0 } else { spot }
     patches.push((start, spot))
   }
@@ -146,12 +142,12 @@ test "an arrow points to the old flaw that the close view hides, when its ring w
   [x] = red_along(tab, true) else panic("there isn't just one arrow")
 
   // Its head is wider than its shaft, and is the upper part.
-  expect x.abs() < 6.0 and is_red(color_at(tab, x - 3.0, -131.5))
-  expect is_red(color_at(tab, x, -127.0)) and not is_red(color_at(tab, x - 3.0, -127.0))
+  expect x.abs() < 6.0 and sight_at(tab, x - 3.0, -131.5) == :red_mark
+  expect sight_at(tab, x, -127.0) == :red_mark and sight_at(tab, x - 3.0, -127.0) != :red_mark
 
   tab.click("Closer")
   expect red_along(tab, true) == []
-    and (any y in -110..-104 { is_red(color_at(tab, -2.0, F64(y))) })
+    and (any y in -110..-104 { sight_at(tab, -2.0, F64(y)) == :red_mark })
   tab.click("Closer")
   tab.click("Hints")
   expect red_along(tab, true) == []
@@ -168,7 +164,7 @@ test "three hidden rings get three arrows, and a press goes through them" {
   tab.click("Eat 68 g")
 
   // No ring shows while the portion is being chewed.
-  expect not is_red(color_at(tab, 131.0, 0.0))
+  expect sight_at(tab, 131.0, 0.0) != :red_mark
   wait(1s)
   expect gauges(tab) == ["30+ mm", "30+ mm", "0.0 mm"]
   arrows = red_along(tab, false)
@@ -188,15 +184,13 @@ test "close up, the knife's band follows the pointer, and a press beside it draw
   expect tab.is_enabled("Eat 127 g")
 }
 
-fn is_gold(color: TestColor) -> Bool { (color.r, color.g, color.b) == (0xff, 0xd1, 0x66) }
-
 // Swung level with the first handle, the second gives a strip at 30 mm from the middle. A new
 // upright line there is 7 mm from it.
 test "close up, a handle keeps its size, and is taken from no farther away on the screen" {
   (x, button) = each((10.0, "Eat 121 g"), (14.0, "Eat 127 g"))
   tab = open_closer()
   drag(tab, (-100.0, -60.0), (0.0, 60.0))
-  expect is_gold(color_at(tab, 4.0, 60.0)) and not is_gold(color_at(tab, 8.0, 60.0))
+  expect sight_at(tab, 4.0, 60.0) == :gold and sight_at(tab, 8.0, 60.0) != :gold
   drag(tab, (x, 60.0), (x, -60.0))
   expect tab.is_enabled(button)
 }
@@ -272,7 +266,7 @@ test "she points to a flaw on the whole table, and the close view is back for th
   tab.click("Closer")
   tab.click("Eat 68 g")
   get_verdict(tab)
-  for (x, y) in [(76.0, 0.0), (94.0, 0.0), (85.0, -9.0)] { expect sight_at(tab, x, y) == :cherry }
+  for (x, y) in [(76.0, 0.0), (94.0, 0.0), (85.0, -9.0)] { expect sight_at(tab, x, y) == :red_mark }
   tab.click("Same cake again")
   expect is_closer(tab) and has_whole_cherry_in_middle(tab)
 }

@@ -60,13 +60,20 @@ pub fn color_at(tab: BrowserTab, x: F64, y: F64) -> TestColor {
   tab.color_at(css("#board"), to_pixels(tab, x), to_pixels(tab, y))
 }
 
-pub type Sight = pale | cherry | cake
+// A mark is a ring or an arrow. The knob and the knife's handles are gold. Icing and the plate are
+// both pale.
+pub type Sight = red_mark | amber_mark | gold | pale | cherry | cake
 
-// Icing and the plate are both pale.
 pub fn sight_at(tab: BrowserTab, x: F64, y: F64) -> Sight {
   color = color_at(tab, x, y)
-  if color.b > 150 { return :pale }
-  if color.r > 150 and color.g < 70 { :cherry } else { :cake }
+  match (color.r, color.g, color.b) {
+    (0xe0, 0x1b, 0x33) => :red_mark
+    (0xff, 0xb0, 0x20) => :amber_mark
+    (0xff, 0xd1, 0x66) => :gold
+    _ if color.b > 150 => :pale
+    _ if color.r > 150 and color.g < 70 => :cherry
+    else => :cake
+  }
 }
 
 // The score, this year's helping, what's on the plate, and the weight as baked.

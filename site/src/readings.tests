@@ -1,6 +1,6 @@
 import random
 import test_tabs { BrowserTab, css, open_tab }
-import ./player { close_first_gap, color_at, eat_first_strip, gauges, get_verdict, save_game }
+import ./player { close_first_gap, eat_first_strip, gauges, get_verdict, save_game, sight_at }
 import ./rules/game { Game, family_recipe }
 import ./rules/helpers { upright_strip }
 import ./rules/plane { Point, origin, polar, slide, turn_about }
@@ -9,12 +9,6 @@ with test_tabs
 
 expect [0, 5, 60, 299, 300].map(it => in_millimeters(it))
   == ["0.0 mm", "0.5 mm", "6.0 mm", "29.9 mm", "30+ mm"]
-
-// The even gap is marked at its middle, on the face at x = 5, by a ring of radius 7.5.
-fn has_ring(tab: BrowserTab) -> Bool {
-  color = color_at(tab, 5.0, 7.5)
-  color.r == 0xe0 and color.g == 0x1b
-}
 
 test "the gauges follow the cake as a gap is opened and closed" {
   tab = open_tab("/")
@@ -39,13 +33,14 @@ test "a flaw that passes this year, but won't next year, gets a warning" {
   expect tab.has_text(css(".gauge:first-child"), "Won't pass next year")
 }
 
+// The even gap is marked at its middle, on the face at x = 5, by a ring of radius 7.5.
 test "turning the hints off hides the sizes and the rings, even after a reload" {
   tab = open_tab("/")
   eat_first_strip(tab)
-  expect has_ring(tab)
+  expect sight_at(tab, 5.0, 7.5) == :red_mark
   tab.click("Hints")
   tab.reload()
-  expect not has_ring(tab)
+  expect sight_at(tab, 5.0, 7.5) != :red_mark
   expect gauges(tab) == ["?", "?", "?"] and tab.count(css(".risk-now")) == 0
   expect tab.is_enabled("Hand it back") and not tab.has_text(css(".hint"), "That will pass.")
 }
@@ -90,9 +85,7 @@ test "wherever a ring is, the close view has the ring or an arrow of its color t
         colors.add(ring.tenths > 60)
       }
 
-      color = color_at(tab, at.x, at.y)
-      wanted = if ring.tenths > 60 { (0xe0, 0x1b, 0x33) } else { (0xff, 0xb0, 0x20) }
-      expect (color.r, color.g, color.b) == wanted
+      expect sight_at(tab, at.x, at.y) == if ring.tenths > 60 { :red_mark } else { :amber_mark }
     }
   }
 

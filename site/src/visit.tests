@@ -101,7 +101,7 @@ test "she rings the flaw that she objects to, and says what it is" {
     "She's pointing at a notch that measures 30+ mm.",
     "You didn't get away with a gram.",
   ]
-  for (x, y) in [(76.0, 0.0), (94.0, 0.0), (85.0, -9.0)] { expect sight_at(tab, x, y) == :cherry }
+  for (x, y) in [(76.0, 0.0), (94.0, 0.0), (85.0, -9.0)] { expect sight_at(tab, x, y) == :red_mark }
 }
 
 // The strip is from x = 0 to 10, so it leaves just half of the middle cherry.
@@ -112,7 +112,7 @@ test "she names a half cherry, and rings it" {
   drag(tab, (50.0, 0.0), (40.0, 0.0))
   get_verdict(tab)
   expect tab.is_visible("She's pointing at a half cherry that measures 9.0 mm.")
-  expect sight_at(tab, 9.0, 0.0) == :cherry and sight_at(tab, 5.0, 0.0) == :cake
+  expect sight_at(tab, 9.0, 0.0) == :red_mark and sight_at(tab, 5.0, 0.0) == :cake
 }
 
 // The second seam crosses the first at (-7, 53.5), right where the flower's icing does.
@@ -148,7 +148,7 @@ test "a real break beside two seams that cross is still caught" {
   expect gauges(tab) == ["6.0 mm", "6.5 mm", "4.5 mm"]
   get_verdict(tab)
   expect tab.is_visible("She's pointing at a break in the icing that measures 6.5 mm.")
-  expect [5.3, 11.8].any(x => [-9.0, 9.0].all(dx => sight_at(tab, x + dx, 53.5) == :cherry))
+  expect [5.3, 11.8].any(x => [-9.0, 9.0].all(dx => sight_at(tab, x + dx, 53.5) == :red_mark))
 }
 
 test "icing that turns a corner where two seams cross passes" {
