@@ -5,6 +5,7 @@ import ./player {
   pass_first_year, point_at, save_game,
 }
 import ./rules/champion
+import ./screen { close_view, whole_view }
 
 with test_tabs
 
@@ -75,27 +76,26 @@ test "a phone's first screen has Closer too, which is still on after a reload" {
   expect is_on_phone_screen(tab, ".closer")
 }
 
-// Close up, a millimeter is twice as long on the screen.
 test "on an upright tablet, the picture holds still while a finger closes the gap" {
   set_time_limit(3m)
   (width, height) = each((820, 1180), (768, 1024))
-  zoom = each(1.0, 2.0)
+  seen_in = each(whole_view, close_view)
   tab = open_screen(width, height)
   eat_first_strip(tab)
-  if zoom == 2.0 { tab.click("Closer") }
+  if seen_in.is_close { tab.click("Closer") }
   picture = tab.bounding_box(css("#board"))
-  finger_down(tab, 50.0 * zoom, 0.0)
-  finger_move(tab, 40.0 * zoom, 0.0)
+  finger_down(tab, 50.0, 0.0, seen_in)
+  finger_move(tab, 40.0, 0.0, seen_in)
   tab.finger_up()
   expect gauges(tab) == ["0.0 mm", "3.5 mm", "0.0 mm"]
 
   // A test's finger always slides in eight moves, so the mouse makes the other numbers of them.
   for moves in [1, 5, 10, 30] {
     tab.click("Undo")
-    point_at(tab, 50.0 * zoom, 0.0)
+    point_at(tab, 50.0, 0.0, seen_in)
     tab.pointer_down()
     for move in 1..=moves {
-      point_at(tab, (50.0 - 10.0 * F64(move) / F64(moves)) * zoom, 0.0)
+      point_at(tab, 50.0 - 10.0 * F64(move) / F64(moves), 0.0, seen_in)
       expect tab.bounding_box(css("#board")) == picture
     }
 
@@ -104,13 +104,13 @@ test "on an upright tablet, the picture holds still while a finger closes the ga
   }
 }
 
-// Drags from (50, 0) through these spots, and takes the drag back. The page's own size has to hold
+// Drags from (50, 0) through these places, and takes the drag back. The page's own size has to hold
 // too, since a page that's scrolled to its end moves when it shrinks.
-fn expect_still_through(tab: BrowserTab, spots: [(F64, F64)]) {
+fn expect_still_through(tab: BrowserTab, places: [(F64, F64)]) {
   point_at(tab, 50.0, 0.0)
   before = tab.bounding_boxes(css(".game, #board"))
   tab.pointer_down()
-  for (x, y) in spots {
+  for (x, y) in places {
     point_at(tab, x, y)
     expect tab.bounding_boxes(css(".game, #board")) == before
   }
@@ -119,7 +119,7 @@ fn expect_still_through(tab: BrowserTab, spots: [(F64, F64)]) {
   tab.pointer_up()
 }
 
-// Between them, the spots bring up short and long weights, hints and measurements. Each of the
+// Between them, the places bring up short and long weights, hints and measurements. Each of the
 // three layouts gets some of the sizes.
 test "on a screen of any size, no drag moves the picture" {
   set_time_limit(3m)

@@ -1,15 +1,14 @@
-// Places here are spots on the screen, from -140 to 140 across the picture in either view.
 import test_tabs { BrowserTab, TestColor, css, open_tab, wait }
 import ./player {
-  aim_strip, close_first_gap, color_at, drag, eat_first_strip, gauges, get_verdict, ledger,
-  point_at, press_times, rehearsals, rehearse_first_strip, save_game, saved_game, sight_at,
-  start_drag,
+  aim_strip, close_first_gap, drag, eat_first_strip, gauges, get_verdict, ledger, point_at,
+  press_times, rehearsals, rehearse_first_strip, save_game, saved_game, sight_at, start_drag,
 }
 import ./rules/champion
 import ./rules/game { Game, family_recipe }
 import ./rules/helpers { upright_strip }
 import ./rules/knife { Knife }
-import ./rules/plane { Segment, distance, point, slide }
+import ./rules/plane { Point, Segment, distance, origin, point, slide }
+import ./screen { close_view, close_view_on, drag_spots, spot, whole_view }
 
 with test_tabs
 
@@ -23,31 +22,33 @@ fn is_closer(tab: BrowserTab) -> Bool { tab.attribute("Closer", "aria-pressed") 
 
 // The colors at some spots that are all left of the middle.
 fn left_side(tab: BrowserTab) -> List<TestColor> {
-  [(-13.0, 4.0), (-40.0, 30.0), (-70.0, -50.0), (-120.0, 20.0)].map(((x, y)) => color_at(tab, x, y))
+  spots = [spot(-13.0, 4.0), spot(-40.0, 30.0), spot(-70.0, -50.0), spot(-120.0, 20.0)]
+  spots.map(it => it.color(tab))
 }
 
 // The middle cherry has a radius of 9 mm.
+fn has_whole_cherry_in_middle(tab: BrowserTab) -> Bool {
+  [-9.6, -8.4, 8.4, 9.6].map(x => sight_at(tab, x, 0.0, close_view))
+    == [:cake, :cherry, :cherry, :cake]
+}
+
 test "Closer shows the middle cherry twice as wide, and then the picture as it was" {
   tab = open_tab("/")
   before = left_side(tab)
   expect not is_closer(tab) and sight_at(tab, 16.8, 0.0) == :cake
   tab.click("Closer")
-  expect is_closer(tab) and tab.is_enabled("Eat 127 g")
-  for side in [-1.0, 1.0] {
-    expect sight_at(tab, 16.8 * side, 0.0) == :cherry and sight_at(tab, 19.2 * side, 0.0) == :cake
-  }
-
+  expect is_closer(tab) and tab.is_enabled("Eat 127 g") and has_whole_cherry_in_middle(tab)
   tab.click("Closer")
   expect not is_closer(tab) and left_side(tab) == before
 }
 
 test "a strip that's drawn at the same spot is half as far from the middle" {
   tab = open_tab("/")
-  aim_strip(tab, 70.0, 10)
+  drag_spots(tab, spot(70.0, -60.0), spot(70.0, 60.0))
   expect tab.is_enabled("Eat 91 g")
   tab.click("Closer")
   expect tab.is_enabled("Eat 91 g")
-  aim_strip(tab, 70.0, 10)
+  drag_spots(tab, spot(70.0, -60.0), spot(70.0, 60.0))
   expect tab.is_enabled("Eat 119 g")
 }
 
@@ -57,7 +58,7 @@ test "the same drag moves a piece half as far, and the view holds still" {
   eat_first_strip(tab)
   tab.click("Hints")
   before = left_side(tab)
-  drag(tab, (50.0, 0.0), (46.0, 0.0))
+  drag_spots(tab, spot(50.0, 0.0), spot(46.0, 0.0))
   expect left_side(tab) == before
   tab.click("Hints")
   expect gauges(tab)
@@ -75,54 +76,58 @@ test "the arrows take the same steps, and switching keeps the measurements and U
   expect gauges(tab)[0] == "8.0 mm"
 }
 
-// With the gap closed, the cake's middle is on the seam, which is at x = -5.
+// With the starting strip's gap closed, the cake's middle is on the seam.
+const seam = point(-5.0, 0.0)
+
+// This goes by what's then left of the middle cherry, which is from x = -9 to -1.
+fn is_centered_on(tab: BrowserTab, middle: Point) -> Bool {
+  [-10.0, -8.0, -2.0, 0.0].map(x => sight_at(tab, x, 0.0, close_view_on(middle)))
+    == [:cake, :cherry, :cherry, :cake]
+}
+
 test "it's centered on the cake as it lies when it's switched on, and at a reload" {
   set_time_limit(2m)
   tab = open_closer()
   tab.set_reduced_motion(true)
   tab.click(each("Eat 127 g", "Rehearse"))
-  drag(tab, (50.0, 0.0), (20.0, 0.0))
-  expect has_cherry_at(tab, -10.0)
+  close_first_gap(tab, close_view)
+  expect is_centered_on(tab, origin)
   if each(false, true) { tab.reload() } else { tab.double_click("Closer") }
-  expect is_closer(tab) and has_cherry_at(tab, 0.0)
+  expect is_closer(tab) and is_centered_on(tab, seam)
 }
 
-// Whether what's left of the middle cherry, which is 8 mm wide, is seen close up at this spot.
-fn has_cherry_at(tab: BrowserTab, x: F64) -> Bool {
-  [-10.0, -6.0, 6.0, 10.0].map(it => sight_at(tab, x + it, 0.0)) == [:cake, :cherry, :cherry, :cake]
-}
-
-// The gap is marked on its face at x = 5. The ring's radius is 7.5, and the label, which is 8 high
-// and about 30 wide, starts 9 from its middle.
+// The gap is marked on its face at x = 5. On the screen, the ring's radius is 7.5, and the label,
+// which is 8 high and about 30 wide, starts 9 from its middle.
 test "a mark and its words keep their size" {
   tab = open_tab("/")
   eat_first_strip(tab)
-  for x in [5.0, 10.0] {
-    expect sight_at(tab, x, 7.5) == :red_mark
-    expect sight_at(tab, x + 25.0, 3.0) == :pale and sight_at(tab, x + 25.0, 5.5) == :cake
-    expect sight_at(tab, x + 45.0, 0.0) == :cake
+  for seen_in in [whole_view, close_view] {
+    x = seen_in.spot_of(point(5.0, 0.0)).x
+    expect spot(x, 7.5).sight(tab) == :red_mark
+    expect spot(x + 25.0, 3.0).sight(tab) == :pale and spot(x + 25.0, 5.5).sight(tab) == :cake
+    expect spot(x + 45.0, 0.0).sight(tab) == :cake
     tab.click("Closer")
   }
 }
 
-// The gap's right-hand face is at x = 65, which is 10 from the picture's edge.
+// The gap's right-hand face is at x = 65, which is 5 mm from the picture's edge.
 test "a label near the edge of the close view goes on the side that has room" {
   tab = open_closer()
   tab.set_reduced_motion(true)
-  aim_strip(tab, 120.0, 10)
-  expect sight_at(tab, 100.0, -3.0) != :pale
+  aim_strip(tab, 60.0, 10, close_view)
+  expect sight_at(tab, 50.0, -1.5, close_view) != :pale
   tab.click("Eat 102 g")
-  expect sight_at(tab, 100.0, -3.0) == :pale
+  expect sight_at(tab, 50.0, -1.5, close_view) == :pale
 }
 
-// The middle of each red patch on a line that runs 9 inside the top edge, or the right-hand one.
+// The middle of each red patch on a line of spots 9 inside the top edge, or the right-hand one.
 fn red_along(tab: BrowserTab, is_top: Bool) -> List<F64> {
   var patches = List<(Int, Int)>()
-  for spot in -60..=60 by 2 {
-    sight = if is_top { sight_at(tab, F64(spot), -131.0) } else { sight_at(tab, 131.0, F64(spot)) }
-    if sight != :red_mark { continue }
-    start = if patches.last()?.1 == spot - 2 { patches.remove(patches.size - 1).0 } else { spot }
-    patches.push((start, spot))
+  for along in -60..=60 by 2 {
+    at = if is_top { spot(F64(along), -131.0) } else { spot(131.0, F64(along)) }
+    if at.sight(tab) != :red_mark { continue }
+    start = if patches.last()?.1 == along - 2 { patches.remove(patches.size - 1).0 } else { along }
+    patches.push((start, along))
   }
 
   patches.map(((start, end)) => F64(start + end) / 2.0)
@@ -142,8 +147,8 @@ test "an arrow points to the old flaw that the close view hides, when its ring w
   [x] = red_along(tab, true) else panic("there isn't just one arrow")
 
   // Its head is wider than its shaft, and is the upper part.
-  expect x.abs() < 6.0 and sight_at(tab, x - 3.0, -131.5) == :red_mark
-  expect sight_at(tab, x, -127.0) == :red_mark and sight_at(tab, x - 3.0, -127.0) != :red_mark
+  expect x.abs() < 6.0 and spot(x - 3.0, -131.5).sight(tab) == :red_mark
+  expect spot(x, -127.0).sight(tab) == :red_mark and spot(x - 3.0, -127.0).sight(tab) != :red_mark
 
   tab.click("Closer")
   expect red_along(tab, true) == []
@@ -164,23 +169,23 @@ test "three hidden rings get three arrows, and a press goes through them" {
   tab.click("Eat 68 g")
 
   // No ring shows while the portion is being chewed.
-  expect sight_at(tab, 131.0, 0.0) != :red_mark
+  expect spot(131.0, 0.0).sight(tab) != :red_mark
   wait(1s)
   expect gauges(tab) == ["30+ mm", "30+ mm", "0.0 mm"]
   arrows = red_along(tab, false)
   expect arrows.size == 3 and every i, y in [-50.0, 0.0, 50.0] { arrows[i].is_near(y, 2.5) }
 
-  drag(tab, (131.0, 0.0), (121.0, 0.0))
+  drag_spots(tab, spot(131.0, 0.0), spot(121.0, 0.0))
   expect saved_game(tab).cake.pieces()[0].place.shift.x.is_near(-5.0, 0.1)
 }
 
 // A level strip weighs 127 g through the middle, and 121 g at 30 mm from it.
 test "close up, the knife's band follows the pointer, and a press beside it draws a new line" {
   tab = open_closer()
-  drag(tab, (-100.0, 0.0), (100.0, 0.0))
-  drag(tab, (0.0, 9.0), (0.0, 69.0))
+  drag(tab, (-50.0, 0.0), (50.0, 0.0), close_view)
+  drag(tab, (0.0, 4.5), (0.0, 34.5), close_view)
   expect tab.is_enabled("Eat 121 g")
-  drag(tab, (0.0, 49.0), (0.0, -50.0))
+  drag(tab, (0.0, 24.5), (0.0, -25.0), close_view)
   expect tab.is_enabled("Eat 127 g")
 }
 
@@ -189,9 +194,9 @@ test "close up, the knife's band follows the pointer, and a press beside it draw
 test "close up, a handle keeps its size, and is taken from no farther away on the screen" {
   (x, button) = each((10.0, "Eat 121 g"), (14.0, "Eat 127 g"))
   tab = open_closer()
-  drag(tab, (-100.0, -60.0), (0.0, 60.0))
-  expect sight_at(tab, 4.0, 60.0) == :gold and sight_at(tab, 8.0, 60.0) != :gold
-  drag(tab, (x, 60.0), (x, -60.0))
+  drag_spots(tab, spot(-100.0, -60.0), spot(0.0, 60.0))
+  expect spot(4.0, 60.0).sight(tab) == :gold and spot(8.0, 60.0).sight(tab) != :gold
+  drag_spots(tab, spot(x, 60.0), spot(x, -60.0))
   expect tab.is_enabled(button)
 }
 
@@ -201,7 +206,7 @@ test "a handle that's outside the picture isn't taken hold of" {
   tab = open_tab("/")
   drag(tab, (30.0, 0.0), (30.0, 74.0))
   tab.click("Closer")
-  drag(tab, (60.0, 138.0), (0.0, 138.0))
+  drag(tab, (30.0, 69.0), (0.0, 69.0), close_view)
   expect tab.is_enabled("Eat 127 g")
 }
 
@@ -209,14 +214,14 @@ test "a handle that's outside the picture isn't taken hold of" {
 // from y = -15 to -6, and the lower one's top starts at 15.
 test "close up, a piece is taken by its top or its side, and not from the bare plate" {
   set_time_limit(2m)
-  (y, taken) = each((-40.0, some(1)), (-13.0, some(1)), (8.0, none), (20.0, some(0)))
+  (y, taken) = each((-20.0, some(1)), (-6.5, some(1)), (4.0, none), (10.0, some(0)))
   var game = Game(family_recipe)
   game.eat(Knife { ..upright_strip(0.0, 10), from: point(120.0, 0.0), to: point(-120.0, 0.0) })
   for index, down in [10.0, -10.0] { game.push(index, slide(point(0.0, down)), :key) }
   tab = open_tab("/")
   save_game(tab, game)
   tab.click("Closer")
-  drag(tab, (0.0, y), (20.0, y))
+  drag(tab, (0.0, y), (10.0, y), close_view)
   if taken is some(index) { game.push(index, slide(point(10.0, 0.0)), :hand) }
   for i, chunk in saved_game(tab).cake.chunks {
     expect distance(chunk.hull()[0], game.cake.chunks[i].hull()[0]) < 0.1
@@ -228,9 +233,9 @@ test "a rehearsed cake passes, the album has all of it, and year 2 is centered o
   set_time_limit(2m)
   tab = open_closer()
   rehearse_first_strip(tab)
-  drag(tab, (50.0, 0.0), (20.0, 0.0))
+  close_first_gap(tab, close_view)
   tab.click("Do it for real")
-  expect gauges(tab) == ["0.0 mm", "3.5 mm", "0.0 mm"] and has_cherry_at(tab, -10.0)
+  expect gauges(tab) == ["0.0 mm", "3.5 mm", "0.0 mm"] and is_centered_on(tab, origin)
   get_verdict(tab)
   expect tab.is_visible("She took it back as whole") and ledger(tab)[0] == "127 g"
   picture = css(".album canvas")
@@ -241,21 +246,21 @@ test "a rehearsed cake passes, the album has all of it, and year 2 is centered o
   tab.click("On to year 2")
 
   // The knife starts on the seam, and would tint the cherry.
-  aim_strip(tab, 100.0, 10)
-  expect is_closer(tab) and has_cherry_at(tab, 0.0)
+  aim_strip(tab, 45.0, 10, close_view_on(seam))
+  expect is_closer(tab) and is_centered_on(tab, seam)
 }
 
 test "it holds still through a second portion, Undo and putting a rehearsal back" {
   set_time_limit(2m)
   tab = open_closer()
   eat_first_strip(tab)
-  drag(tab, (50.0, 0.0), (20.0, 0.0))
-  aim_strip(tab, 100.0, 5)
+  close_first_gap(tab, close_view)
+  aim_strip(tab, 50.0, 5, close_view)
   tab.click("Rehearse")
   for key in ["right", "right", "ctrl+z"] { tab.press(key) }
-  expect has_cherry_at(tab, -10.0)
+  expect is_centered_on(tab, origin)
   tab.click("Put it back")
-  expect has_cherry_at(tab, -10.0)
+  expect is_centered_on(tab, origin)
 }
 
 // The flaw is at x = 85, which is outside the close view. Her ring has a radius of 9.
@@ -269,10 +274,6 @@ test "she points to a flaw on the whole table, and the close view is back for th
   for (x, y) in [(76.0, 0.0), (94.0, 0.0), (85.0, -9.0)] { expect sight_at(tab, x, y) == :red_mark }
   tab.click("Same cake again")
   expect is_closer(tab) and has_whole_cherry_in_middle(tab)
-}
-
-fn has_whole_cherry_in_middle(tab: BrowserTab) -> Bool {
-  [-19.2, -16.8, 16.8, 19.2].map(x => sight_at(tab, x, 0.0)) == [:cake, :cherry, :cherry, :cake]
 }
 
 test "a new game is centered afresh, wherever it was started" {
@@ -298,7 +299,7 @@ test "another tab's switch is followed here, on the cake as it lies" {
   close_first_gap(tab)
   open_tab("/").click("Closer")
   wait(100ms)
-  expect is_closer(tab) and has_cherry_at(tab, 0.0)
+  expect is_closer(tab) and is_centered_on(tab, seam)
 }
 
 test "C switches views once for each press, and not during a drag" {
@@ -312,7 +313,7 @@ test "C switches views once for each press, and not during a drag" {
   }
 
   tab.key_up("c")
-  start_drag(tab, (70.0, -60.0), (70.0, 60.0))
+  start_drag(tab, (35.0, -30.0), (35.0, 30.0), close_view)
   tab.press("c")
   tab.pointer_up()
   expect is_closer(tab) and tab.is_enabled("Eat 119 g")
@@ -332,11 +333,11 @@ test "a switch in the middle of a drag moves nothing, and shows when the drag is
     tab.store(:local, "closer", "true")
   }
 
-  expect sight_at(tab, -91.0, 0.0) == :pale and gauges(tab)[0] == "8.0 mm"
+  expect spot(-91.0, 0.0).sight(tab) == :pale and gauges(tab)[0] == "8.0 mm"
   point_at(tab, 46.0, 0.0)
   tab.pointer_up()
   expect gauges(tab) == ["6.0 mm", "7.0 mm", "4.0 mm"]
-  expect is_closer(tab) and sight_at(tab, -91.0, 0.0) == :cake
+  expect is_closer(tab) and spot(-91.0, 0.0).sight(tab) == :cake
 }
 
 // What's saved, and what the page says about it.
@@ -377,24 +378,20 @@ fn at_the_edge() -> Game {
   game
 }
 
-// The picture is 140 mm across, so a spot's distance from its middle is twice the real one.
 test "close up, a cut is on the line that was drawn, even from beyond the table's edge" {
   set_time_limit(2m)
-  (from, to) = each(((136.0, -100.0), (-60.0, 50.0)), ((-90.0, -20.0), (138.0, 110.0)))
+  (from, to) =
+    each((spot(136.0, -100.0), spot(-60.0, 50.0)), (spot(-90.0, -20.0), spot(138.0, 110.0)))
   game = at_the_edge()
-  center = game.cake.center()
-  expect center.x + 136.0 / 2.0 > 150.0
+  seen_in = close_view_on(game.cake.center())
+  expect seen_in.place_at(spot(136.0, 0.0)).x > 150.0
   tab = open_closer()
   save_game(tab, game)
   tab.click("Strip")
   tab.type("Width", "18")
-  drag(tab, from, to)
+  drag_spots(tab, from, to)
   tab.click("Rehearse")
   knife = (saved_game(tab).rehearsal else panic("it wasn't rehearsed")).knife
-  drawn = Segment {
-    from: center + point(from.0, from.1) / 2.0,
-    to: center + point(to.0, to.1) / 2.0,
-  }
-
+  drawn = Segment { from: seen_in.place_at(from), to: seen_in.place_at(to) }
   expect drawn.distance_to(knife.from) < 0.2 and drawn.distance_to(knife.to) < 0.2
 }

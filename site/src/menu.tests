@@ -28,10 +28,10 @@ test "a game that's under way is given up only after a yes" {
 
 test "an untouched cake is swapped at once for one that looks different" {
   tab = open_tab("/")
-  spots = [(67.0, 1.0), (-30.0, 20.0), (38.0, -60.0)]
-  before = spots.map(((x, y)) => color_at(tab, x, y))
+  places = [(67.0, 1.0), (-30.0, 20.0), (38.0, -60.0)]
+  before = places.map(((x, y)) => color_at(tab, x, y))
   tab.click("New cake")
-  expect spots.map(((x, y)) => color_at(tab, x, y)) != before
+  expect places.map(((x, y)) => color_at(tab, x, y)) != before
 }
 
 test "giving up during the inspection sends her home" {

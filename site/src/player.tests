@@ -1,8 +1,10 @@
-// What a player does and sees, in millimeters from the middle of the plate. In the close view, the
-// same numbers are the same spots on the screen.
+// What a player does and sees. Places are in millimeters from the middle of the plate, with y
+// pointing down, whichever view they're seen in.
 import json
 import test_tabs { BrowserTab, TestColor, css, open_blank_tab, wait }
 import ./rules/game { Game }
+import ./rules/plane { point }
+import ./screen { Sight, Spot, View, point_at_spot, whole_view }
 
 pub fn open_screen(width: Int, height: Int, is_touch: Bool = true) -> BrowserTab {
   tab = open_blank_tab()
@@ -21,59 +23,50 @@ pub fn save_game(tab: BrowserTab, game: Game, is_heard: Bool = true) {
   tab.store(:local, "game", json.encode(game), is_heard: is_heard)
 }
 
-fn to_pixels(tab: BrowserTab, millimeters: F64) -> F64 {
-  (millimeters + 140.0) / 280.0 * tab.bounding_box(css("#board")).width
+// Fails if the picture is in the other view, where the test would be at some other place.
+fn locate(tab: BrowserTab, x: F64, y: F64, seen_in: View) -> Spot {
+  expect (tab.count(css("#board.close")) == 1) == seen_in.is_close
+  seen_in.spot_of(point(x, y))
 }
 
-pub fn point_at(tab: BrowserTab, x: F64, y: F64) {
-  tab.point_at(css("#board"), to_pixels(tab, x), to_pixels(tab, y))
+pub fn point_at(tab: BrowserTab, x: F64, y: F64, seen_in: View = whole_view) {
+  point_at_spot(tab, locate(tab, x, y, seen_in))
 }
 
-pub fn finger_down(tab: BrowserTab, x: F64, y: F64, finger: Int = 1) {
-  tab.finger_down(css("#board"), to_pixels(tab, x), to_pixels(tab, y), finger: finger)
+pub fn finger_down(tab: BrowserTab, x: F64, y: F64, seen_in: View = whole_view, finger: Int = 1) {
+  (right, down) = locate(tab, x, y, seen_in).pixels(tab)
+  tab.finger_down(css("#board"), right, down, finger: finger)
 }
 
-pub fn finger_move(tab: BrowserTab, x: F64, y: F64, finger: Int = 1) {
-  tab.finger_move(css("#board"), to_pixels(tab, x), to_pixels(tab, y), finger: finger)
+pub fn finger_move(tab: BrowserTab, x: F64, y: F64, seen_in: View = whole_view, finger: Int = 1) {
+  (right, down) = locate(tab, x, y, seen_in).pixels(tab)
+  tab.finger_move(css("#board"), right, down, finger: finger)
 }
 
 // Drags, and keeps holding.
-pub fn start_drag(tab: BrowserTab, from: (F64, F64), to: (F64, F64)) {
-  point_at(tab, from.0, from.1)
+pub fn start_drag(tab: BrowserTab, from: (F64, F64), to: (F64, F64), seen_in: View = whole_view) {
+  point_at(tab, from.0, from.1, seen_in)
   tab.pointer_down()
-  point_at(tab, to.0, to.1)
+  point_at(tab, to.0, to.1, seen_in)
 }
 
-pub fn drag(tab: BrowserTab, from: (F64, F64), to: (F64, F64)) {
-  start_drag(tab, from, to)
+pub fn drag(tab: BrowserTab, from: (F64, F64), to: (F64, F64), seen_in: View = whole_view) {
+  start_drag(tab, from, to, seen_in)
   tab.pointer_up()
+}
+
+pub fn color_at(tab: BrowserTab, x: F64, y: F64) -> TestColor {
+  locate(tab, x, y, whole_view).color(tab)
+}
+
+pub fn sight_at(tab: BrowserTab, x: F64, y: F64, seen_in: View = whole_view) -> Sight {
+  locate(tab, x, y, seen_in).sight(tab)
 }
 
 // Eats the strip that the knife starts on, which leaves a gap from x = -5 to x = 5.
 pub fn eat_first_strip(tab: BrowserTab) {
   tab.set_reduced_motion(true)
   tab.click("Eat 127 g")
-}
-
-pub fn color_at(tab: BrowserTab, x: F64, y: F64) -> TestColor {
-  wait(50ms)
-  tab.color_at(css("#board"), to_pixels(tab, x), to_pixels(tab, y))
-}
-
-// A mark is a ring or an arrow. The knob and the knife's handles are gold. Icing and the plate are
-// both pale.
-pub type Sight = red_mark | amber_mark | gold | pale | cherry | cake
-
-pub fn sight_at(tab: BrowserTab, x: F64, y: F64) -> Sight {
-  color = color_at(tab, x, y)
-  match (color.r, color.g, color.b) {
-    (0xe0, 0x1b, 0x33) => :red_mark
-    (0xff, 0xb0, 0x20) => :amber_mark
-    (0xff, 0xd1, 0x66) => :gold
-    _ if color.b > 150 => :pale
-    _ if color.r > 150 and color.g < 70 => :cherry
-    else => :cake
-  }
 }
 
 // The score, this year's helping, what's on the plate, and the weight as baked.
@@ -103,13 +96,15 @@ pub fn rehearse_first_strip(tab: BrowserTab) {
 }
 
 // Slides the right-hand side of the starting strip's gap left, until it touches.
-pub fn close_first_gap(tab: BrowserTab) { drag(tab, (50.0, 0.0), (35.0, 0.0)) }
+pub fn close_first_gap(tab: BrowserTab, seen_in: View = whole_view) {
+  drag(tab, (50.0, 0.0), (35.0, 0.0), seen_in)
+}
 
 // Takes up the knife, and draws an upright strip with its middle at x.
-pub fn aim_strip(tab: BrowserTab, x: F64, width: Int) {
+pub fn aim_strip(tab: BrowserTab, x: F64, width: Int, seen_in: View = whole_view) {
   tab.click("Strip")
   tab.type("Width", "{width}")
-  drag(tab, (x, -60.0), (x, 60.0))
+  drag(tab, (x, -60.0), (x, 60.0), seen_in)
 }
 
 // The same, for a level strip.

@@ -3,7 +3,8 @@ import test_tabs { BrowserTab, css, open_tab }
 import ./player { close_first_gap, eat_first_strip, gauges, get_verdict, save_game, sight_at }
 import ./rules/game { Game, family_recipe }
 import ./rules/helpers { upright_strip }
-import ./rules/plane { Point, origin, polar, slide, turn_about }
+import ./rules/plane { Point, origin, point, polar, slide, turn_about }
+import ./screen { Spot, close_view_on, spot }
 
 with test_tabs
 
@@ -58,8 +59,8 @@ test "a seam that only just passed is pointed out when the next year begins" {
   expect tab.is_visible("She'll see the old flaw that's ringed in red. Cut so that you eat it.")
 }
 
-// The gap is 6 mm wide, which is amber, and the push makes some of its flaws red. Spots are on the
-// screen, from -140 to 140, and an arrow's middle is 9 from the edge.
+// The gap is 6 mm wide, which is amber, and the push makes some of its flaws red. On the screen, an
+// arrow's middle is 9 from the edge.
 test "wherever a ring is, the close view has the ring or an arrow of its color toward it" {
   set_time_limit(3m)
   var rng = random.new(0), colors = Set<Bool>()
@@ -75,9 +76,10 @@ test "wherever a ring is, the close view has the ring or an arrow of its color t
 
     var arrows = List<Point>()
     for ring in spaced_out(opened.flaws().filter(it => it.tenths > 55)) {
-      spot = (ring.at - opened.cake.center()) * 2.0
-      far = spot.max_abs_component()
-      at = spot * (if far > 141.0 { 131.0 / far } else { 1.0 - 7.5 / spot.length() })
+      Spot { x, y } = close_view_on(opened.cake.center()).spot_of(ring.at)
+      way = point(x, y)
+      far = way.max_abs_component()
+      at = way * (if far > 141.0 { 131.0 / far } else { 1.0 - 7.5 / way.length() })
       if far > 141.0 {
         // An arrow makes way for a worse flaw's.
         if arrows.any(it => distance(it, at) < 15.0) { continue }
@@ -85,7 +87,7 @@ test "wherever a ring is, the close view has the ring or an arrow of its color t
         colors.add(ring.tenths > 60)
       }
 
-      expect sight_at(tab, at.x, at.y) == if ring.tenths > 60 { :red_mark } else { :amber_mark }
+      expect spot(at.x, at.y).sight(tab) == if ring.tenths > 60 { :red_mark } else { :amber_mark }
     }
   }
 

@@ -27,11 +27,11 @@ test "a mended cake passes, and comes back just as it was, to a stricter neighbo
   expect tab.is_visible("You ate 127 g in 1 year, and nobody's the wiser.")
   expect tab.is_visible("Next year she'll overlook up to 5.5 mm, old seams included.")
   expect ledger(tab) == ["127 g", "0 g", "1,873 g", "2,000 g"]
-  spots = [(87.0, 0.0), (93.0, 0.0), (-30.0, 20.0), (57.0, 1.0), (-97.0, 0.0)]
-  before = spots.map(((x, y)) => color_at(tab, x, y))
+  places = [(87.0, 0.0), (93.0, 0.0), (-30.0, 20.0), (57.0, 1.0), (-97.0, 0.0)]
+  before = places.map(((x, y)) => color_at(tab, x, y))
 
   tab.double_click("On to year 2")
-  expect spots.map(((x, y)) => color_at(tab, x, y)) == before
+  expect places.map(((x, y)) => color_at(tab, x, y)) == before
   expect tab.is_visible("She overlooks up to 5.5 mm") and gauges(tab)[1] == "3.5 mm"
   expect ledger(tab) == ["127 g", "0 g", "1,873 g", "2,000 g"]
 }
