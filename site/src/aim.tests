@@ -1,5 +1,5 @@
 import test_tabs { css, open_tab, wait }
-import ./player { color_at, drag, finger_down, finger_move, ledger, sight_at }
+import ./player { color_at, drag, finger_down, finger_move, ledger, sight_at, start_drag }
 
 with test_tabs
 
@@ -56,6 +56,14 @@ test "the knife can be carried by its band or swung by a handle, and a click lea
   expect tab.is_enabled("Eat 102 g")
 }
 
+test "a wide knife is carried by all of its band, and a drag from beside that draws a new line" {
+  (x, button) = each((13.0, "Eat 188 g"), (17.0, "Eat 380 g"))
+  tab = open_tab("/")
+  tab.type("Width", "30")
+  drag(tab, (x, 0.0), (x + 85.0, 0.0))
+  expect tab.texts(css(".tools .primary")) == [button]
+}
+
 // The knife starts from (0, -110) to (0, 120). From (80, -110), it passes 39.4 mm from the middle,
 // where the cake is 184 mm across.
 test "the knife's first handle swings it about the second" {
@@ -80,6 +88,15 @@ test "a drag that the browser takes over puts the knife back" {
   finger_move(tab, 80.0, 60.0)
   expect tab.is_enabled("Eat 102 g")
   tab.cancel_touch()
+  expect tab.is_enabled("Eat 127 g")
+}
+
+test "Escape drops a line that's being drawn" {
+  tab = open_tab("/")
+  start_drag(tab, (-80.0, 60.0), (80.0, 60.0))
+  expect tab.is_enabled("Eat 102 g")
+  tab.press("escape")
+  tab.pointer_up()
   expect tab.is_enabled("Eat 127 g")
 }
 

@@ -8,7 +8,7 @@ import ./rules/game { Game, family_recipe }
 import ./rules/helpers { upright_strip }
 import ./rules/knife { Knife }
 import ./rules/plane { Point, Segment, distance, origin, point, slide }
-import ./screen { close_view, close_view_on, drag_spots, spot, whole_view }
+import ./screen { Sight, close_view, close_view_on, drag_spots, spot, whole_view }
 
 with test_tabs
 
@@ -120,12 +120,12 @@ test "a label near the edge of the close view goes on the side that has room" {
   expect sight_at(tab, 50.0, -1.5, close_view) == :pale
 }
 
-// The middle of each red patch on a line of spots 9 inside the top edge, or the right-hand one.
-fn red_along(tab: BrowserTab, is_top: Bool) -> List<F64> {
+// The middle of each such patch on a line of spots 9 inside the top edge, or the right-hand one.
+fn patches_of(tab: BrowserTab, mark: Sight, is_top: Bool = true) -> List<F64> {
   var patches = List<(Int, Int)>()
   for along in -60..=60 by 2 {
     at = if is_top { spot(F64(along), -131.0) } else { spot(131.0, F64(along)) }
-    if at.sight(tab) != :red_mark { continue }
+    if at.sight(tab) != mark { continue }
     start = if patches.last()?.1 == along - 2 { patches.remove(patches.size - 1).0 } else { along }
     patches.push((start, along))
   }
@@ -133,29 +133,46 @@ fn red_along(tab: BrowserTab, is_top: Bool) -> List<F64> {
   patches.map(((start, end)) => F64(start + end) / 2.0)
 }
 
+// An arrow's head is wider than its shaft.
+fn points_up(tab: BrowserTab, x: F64, mark: Sight) -> Bool {
+  spot(x - 3.0, -131.5).sight(tab) == mark
+    and spot(x, -127.0).sight(tab) == mark
+    and spot(x - 3.0, -127.0).sight(tab) != mark
+}
+
 // The notch is at the top of the seam, 100 mm from the middle.
-test "an arrow points to the old flaw that the close view hides, when its ring would show" {
-  set_time_limit(2m)
+fn with_hidden_notch() -> BrowserTab {
   tab = open_tab("/")
   eat_first_strip(tab)
   close_first_gap(tab)
   for key in ["e", "right", "right", "up"] { tab.press(key) }
   tab.click("Closer")
+  tab
+}
+
+test "an amber arrow points up to a hidden flaw that won't pass next year" {
+  set_time_limit(2m)
+  tab = with_hidden_notch()
+  expect gauges(tab) == ["5.7 mm", "5.6 mm", "4.0 mm"]
+  [x] = patches_of(tab, :amber_mark) else panic("there isn't just one arrow")
+  expect points_up(tab, x, :amber_mark)
+}
+
+test "an arrow points to the old flaw that the close view hides, when its ring would show" {
+  set_time_limit(2m)
+  tab = with_hidden_notch()
   get_verdict(tab)
   tab.click("On to year 2")
   expect gauges(tab) == ["5.7 mm", "5.6 mm", "4.0 mm"]
-  [x] = red_along(tab, true) else panic("there isn't just one arrow")
-
-  // Its head is wider than its shaft, and is the upper part.
-  expect x.abs() < 6.0 and spot(x - 3.0, -131.5).sight(tab) == :red_mark
-  expect spot(x, -127.0).sight(tab) == :red_mark and spot(x - 3.0, -127.0).sight(tab) != :red_mark
+  [x] = patches_of(tab, :red_mark) else panic("there isn't just one arrow")
+  expect x.abs() < 6.0 and points_up(tab, x, :red_mark)
 
   tab.click("Closer")
-  expect red_along(tab, true) == []
+  expect patches_of(tab, :red_mark) == []
     and (any y in -110..-104 { sight_at(tab, -2.0, F64(y)) == :red_mark })
   tab.click("Closer")
   tab.click("Hints")
-  expect red_along(tab, true) == []
+  expect patches_of(tab, :red_mark) == []
 }
 
 // The rings are at x = 85, with y = 0 and 32.5 either way. So the arrows are 131 / 85 of that from
@@ -172,7 +189,7 @@ test "three hidden rings get three arrows, and a press goes through them" {
   expect spot(131.0, 0.0).sight(tab) != :red_mark
   wait(1s)
   expect gauges(tab) == ["30+ mm", "30+ mm", "0.0 mm"]
-  arrows = red_along(tab, false)
+  arrows = patches_of(tab, :red_mark, is_top: false)
   expect arrows.size == 3 and every i, y in [-50.0, 0.0, 50.0] { arrows[i].is_near(y, 2.5) }
 
   drag_spots(tab, spot(131.0, 0.0), spot(121.0, 0.0))

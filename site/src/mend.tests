@@ -1,6 +1,9 @@
 import random
 import test_tabs { BrowserTab, open_tab }
-import ./player { drag, eat_first_strip, finger_down, finger_move, ledger, saved_game, sight_at }
+import ./player {
+  drag, eat_first_strip, finger_down, finger_move, gauges, ledger, press_times, saved_game,
+  sight_at,
+}
 import ./rules/plane { Point, distance }
 
 with test_tabs
@@ -105,4 +108,18 @@ test "each Undo goes back to the place before, whichever pushes were blocked" {
   }
 
   expect tab.is_disabled("Undo")
+}
+
+test "Undo takes back the last 200 pushes, and no more" {
+  set_time_limit(5m)
+  tab = after_eating()
+  press_times(tab, "left", 3)
+  for _ in 0..100 {
+    for key in ["right", "left"] { tab.press(key) }
+  }
+
+  press_times(tab, "ctrl+z", 199)
+  expect gauges(tab)[0] == "8.0 mm"
+  tab.click("Undo")
+  expect tab.is_disabled("Undo") and gauges(tab) == ["7.0 mm", "7.8 mm", "4.0 mm"]
 }

@@ -1,11 +1,11 @@
 // What's under the pointer is what it cuts or takes hold of.
 import random
 import test_tabs { BrowserTab, open_tab }
-import ./player { aim_level_strip, save_game, saved_game }
+import ./player { aim_level_strip, eat_first_strip, gauges, press_times, save_game, saved_game }
 import ./rules/game { Game, family_recipe }
 import ./rules/helpers { painted_at, upright_strip }
 import ./rules/plane { origin, polar }
-import ./screen { View, close_view, drag_spots, spot, whole_view }
+import ./screen { View, close_view, close_view_on, drag_spots, spot, whole_view }
 
 with test_tabs
 
@@ -42,6 +42,30 @@ test "a press on the upper half's cut side takes the upper half" {
   }
 
   expect shifts_by(tab, seen_in, point(-30.0, 7.0), rightward) == [origin, rightward]
+}
+
+// The left half, which is the second chunk, reaches x = -100.
+test "a press on the bare plate takes a piece from 10 mm away, but not from 14" {
+  tab = open_tab("/")
+  eat_first_strip(tab)
+  expect shifts_by(tab, whole_view, point(-114.0, 0.0), -rightward) == [origin, origin]
+  expect tab.is_disabled("Undo")
+  expect shifts_by(tab, whole_view, point(-110.0, 0.0), -rightward) == [origin, -rightward]
+  expect gauges(tab) == ["20.0 mm", "20.3 mm", "4.0 mm"]
+}
+
+// The upper half's side ends at y = -16, and the lower half's top starts at y = 5.
+test "the plate below a side takes its piece in either view, and other slack is halved close up" {
+  set_time_limit(2m)
+  seen_in = each(whole_view, close_view_on(point(0.0, -10.0)))
+  tab = with_level_gap(whole_view)
+  press_times(tab, "up", 20)
+  if seen_in.is_close { tab.click("Closer") }
+  expect shifts_by(tab, seen_in, point(-30.0, -14.0), rightward) == [rightward, origin]
+  tab.click("Undo")
+  expect shifts_by(tab, seen_in, point(-30.0, -11.0), rightward) == [origin, origin]
+  expect shifts_by(tab, seen_in, point(-30.0, -3.0), rightward)
+    == [origin, if seen_in.is_close { origin } else { rightward }]
 }
 
 // Once the lower half is chosen, its knob is at (0, 117), and its crust shows down to y = 109.

@@ -1,7 +1,7 @@
 import test_tabs { BrowserTab, css, open_tab, wait }
 import ./player {
   aim_strip, close_first_gap, drag, eat_first_strip, gauges, get_verdict, ledger, pass_first_year,
-  point_at, rehearsals, rehearse_first_strip, saved_game, sight_at, start_drag,
+  point_at, press_times, rehearsals, rehearse_first_strip, saved_game, sight_at, start_drag,
 }
 import ./rules/cake { Cake }
 
@@ -142,6 +142,31 @@ test "Undo takes back a rehearsal's pushes, and none is left for the next or for
   expect tab.is_disabled("Undo")
   tab.click("Do it for real")
   expect tab.is_disabled("Undo")
+}
+
+test "a second portion forgets the rehearsal's pushes, but not the real ones" {
+  set_time_limit(2m)
+  tab = open_tab("/")
+  tab.set_reduced_motion(true)
+  tab.type("Width", "4")
+  tab.click("Eat 51 g")
+  press_times(tab, "left", 2)
+  expect gauges(tab) == ["2.0 mm", "2.5 mm", "2.0 mm"]
+
+  aim_strip(tab, -50.0, 5)
+  tab.click("Rehearse")
+  tab.press("right")
+  expect tab.is_enabled("Undo")
+  aim_strip(tab, 50.0, 5)
+  tab.click(css(".tools .primary"))
+  expect rehearsals(tab)[0] == "110 g lifted out" and tab.is_disabled("Undo")
+
+  tab.click("Put it back")
+  expect gauges(tab) == ["2.0 mm", "2.5 mm", "2.0 mm"]
+  tab.press("ctrl+z")
+  expect gauges(tab) == ["3.0 mm", "3.4 mm", "3.0 mm"]
+  tab.press("ctrl+z")
+  expect gauges(tab) == ["4.0 mm", "4.3 mm", "4.0 mm"]
 }
 
 // The rim slants by 30 degrees there, so a 5 mm gap is 5.8 mm along it. That would pass in year 1.
