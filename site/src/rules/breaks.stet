@@ -1,8 +1,8 @@
-// Finds where the knife has left a line of icing or a cherry without its other half.
+// Finds where the knife has left a line of icing broken.
 import ./flaw { Flaw, measured, ruler }
 import ./piece { Piece }
 import ./plane { Line, Point, Segment, distance }
-import ./topping { Topping, cherry_radius, icing_width }
+import ./topping { Topping, icing_width }
 
 // A partner has to be on another piece and across the cut. One whose face looks back at the cut
 // may be this far behind it, since a seam needn't be straight.
@@ -24,7 +24,7 @@ fn LooseEnd.heading(self) -> Point { @fades_at - @at() }
 fn LooseEnd.tail(self) -> Segment { Segment { from: @at(), to: @face.nearest_to(@fades_at) } }
 
 // A break is as large as the distance from a loose end to the nearest one that could continue it.
-pub fn in_icing(pieces: [Piece], topping: Topping) -> List<Flaw> {
+pub fn find(pieces: [Piece], topping: Topping) -> List<Flaw> {
   var ends = List<LooseEnd>()
   for icing in topping.icing() {
     for index, part in pieces { ends.append(loose_ends(part, index, icing)) }
@@ -139,58 +139,4 @@ fn fading_point(icing: [Segment], first: Int, is_piped_out: Bool, face: Line) ->
   }
 
   panic("a loop that crosses a line comes back")
-}
-
-// Where a cut face passes through a cherry. `depth` is how thick the cherry is on its thinner side.
-data CutCherry { chord: Segment, face: Line, depth: F64, piece: Int }
-
-// A half cherry is as far off as its cut side is from another's. A cherry that has only been
-// grazed counts for no more than the sliver that came off it.
-pub fn in_cherries(pieces: [Piece], topping: Topping) -> List<Flaw> {
-  var halves = List<CutCherry>()
-  for index, part in pieces { halves.append(cut_cherries(part, index, topping.cherries)) }
-
-  var flaws = List<Flaw>()
-  for half in halves {
-    partners = halves.filter(other => half.is_facing(other))
-    gaps = half.chord.samples(1.0).map(at => distance_to_nearest(partners, at))
-    size = min(gaps.max() else 0.0, min(half.depth, half.chord.length()))
-    if measured(:cherry, half.chord.middle(), size) is some(found) { flaws.push(found) }
-  }
-
-  flaws
-}
-
-fn CutCherry.is_facing(self, other: CutCherry) -> Bool {
-  other.piece != @piece
-    and @face.normal.dot(other.face.normal) < 0.0
-    and @face.height_of(other.chord.middle()) > -leeway
-}
-
-fn distance_to_nearest(halves: [CutCherry], at: Point) -> F64 {
-  halves.map(half => half.chord.distance_to(at)).min() else F64(ruler)
-}
-
-fn cut_cherries(part: Piece, index: Int, cherries: [Point]) -> List<CutCherry> {
-  var halves = List<CutCherry>()
-  for edge in part.cut_edges() {
-    for cherry in cherries {
-      if edge.distance_to(cherry) >= cherry_radius { continue }
-      height = edge.line().height_of(cherry).abs()
-      halves.push(CutCherry {
-        chord: part.place.apply_to_segment(chord_through(cherry, height, edge)),
-        face: part.place.apply_to_line(edge.line()),
-        depth: cherry_radius - height,
-        piece: index,
-      })
-    }
-  }
-
-  halves
-}
-
-// The part of the edge that's inside a cherry, whose middle is `height` from the edge's line.
-fn chord_through(cherry: Point, height: F64, edge: Segment) -> Segment {
-  reach = edge.direction() * max(cherry_radius * cherry_radius - height * height, 0.0).sqrt()
-  Segment { from: edge.nearest_to(cherry - reach), to: edge.nearest_to(cherry + reach) }
 }

@@ -1,5 +1,5 @@
 import ./cake { Cake }
-import ./helpers { strip_and_slide, upright_strip, worst_size }
+import ./helpers { strip_and_slide, upright_strip, with_sliver }
 import ./piece { Sides, divide }
 import ./plane { point, slide }
 
@@ -9,9 +9,7 @@ const box = Topping {
   cherries: [],
 }
 
-fn icing_sizes(cake: Cake) -> List<Int> {
-  in_icing(cake.pieces(), box).map(it => it.tenths).sorted()
-}
+fn icing_sizes(cake: Cake) -> List<Int> { find(cake.pieces(), box).map(it => it.tenths).sorted() }
 
 expect icing_sizes(Cake()).is_empty()
 
@@ -24,7 +22,7 @@ test "sliding along the seam shares the jog between the lines" {
 }
 
 test "a line whose other half was eaten has no partner" {
-  flaws = in_icing(strip_and_slide(40.0, 20, -20.0, 0.0).pieces(), box)
+  flaws = find(strip_and_slide(40.0, 20, -20.0, 0.0).pieces(), box)
   expect flaws.map(it => it.tenths) == [300, 300]
   expect flaws.any(it => distance(it.at, point(30.0, -37.5)) < 1e-6)
   expect flaws.any(it => distance(it.at, point(30.0, 30.0)) < 1e-6)
@@ -47,7 +45,7 @@ test "two ends that have slid past each other are still partners" {
   jogged = strip_and_slide(0.0, 4, -4.0, 3.0).pieces()
   sides = divide(jogged, Line { through: point(0.0, 31.5), normal: point(0.0, 1.0) })
   pieces = sides.front.map(it => it.moved(slide(point(-4.0, 0.0)))) + sides.back
-  at_jog = in_icing(pieces, box).filter(it => distance(it.at, point(-4.0, 31.5)) < 3.0)
+  at_jog = find(pieces, box).filter(it => distance(it.at, point(-4.0, 31.5)) < 3.0)
   expect at_jog.map(it => it.tenths) == [50, 50]
 }
 
@@ -60,7 +58,7 @@ test "two ends that meet around a corner are partners, whichever way they were p
   halves = divide(Cake().pieces(), Line { through: point(0.0, 0.0), normal: point(0.0, 1.0) })
   quarter = divide(halves.front, Line { through: point(0.0, 0.0), normal: point(1.0, 0.0) }).front
   pieces = quarter + halves.back.map(it => it.moved(slide(point(50.0, 0.0))))
-  expect in_icing(pieces, topping).map(it => it.tenths).sorted() == [7, 7, 300, 300]
+  expect find(pieces, topping).map(it => it.tenths).sorted() == [7, 7, 300, 300]
 }
 
 // Its corners are square, and the one on the right is at x = 40.
@@ -74,7 +72,7 @@ fn cut_at(x: F64) -> Sides {
 }
 
 fn diamond_sizes(pieces: [Piece]) -> List<Int> {
-  in_icing(pieces, diamond).map(it => it.tenths).sorted()
+  find(pieces, diamond).map(it => it.tenths).sorted()
 }
 
 // The line is 3 mm wide, so none of it is left where its middle was over 1.5 mm beyond the cut.
@@ -95,12 +93,7 @@ test "a nick that loses an end to a later strip measures the jog that's left" {
   top = divide(cut_at(39.0).back, Line { through: point(0.0, 0.5), normal: point(0.0, 1.0) })
   bottom = divide(top.front, Line { through: point(0.0, 3.5), normal: point(0.0, 1.0) }).front
   pieces = top.back + bottom.map(it => it.moved(slide(point(0.0, -3.0))))
-  expect in_icing(pieces, diamond).filter(it => it.at.x > 0.0).map(it => it.tenths) == [10, 10]
-}
-
-// A closed seam at x = -10, and then a sliver 0.8 mm thick with a gap of 20 mm beyond it.
-fn with_sliver() -> Cake {
-  strip_and_slide(-8.0, 4, -4.0, 0.0).matured().cut(upright_strip(0.8, 20)).rest
+  expect find(pieces, diamond).filter(it => it.at.x > 0.0).map(it => it.tenths) == [10, 10]
 }
 
 test "the two ends of a line that crosses a sliver aren't partners" {
@@ -110,32 +103,4 @@ test "the two ends of a line that crosses a sliver aren't partners" {
 test "a cut that only touches a bend in a line leaves no ends" {
   sides = cut_at(40.0)
   expect diamond_sizes(sides.front + sides.back) == []
-}
-
-fn cherry_size(cake: Cake, cherries: List<Point>) -> Int {
-  worst_size(in_cherries(cake.pieces(), Topping { loops: [], cherries }))
-}
-
-fn closed() -> Cake { strip_and_slide(0.0, 20, -20.0, 0.0) }
-
-test "a cherry that's whole, or wholly eaten, is no flaw" {
-  expect cherry_size(closed(), [point(0.0, 0.0), point(19.5, 40.0)]) == 0
-}
-
-test "a lone half cherry measures its thinner side" {
-  expect cherry_size(closed(), [point(10.0, 0.0)]) == 90
-  expect cherry_size(closed(), [point(17.0, 0.0)]) == 20
-  expect cherry_size(closed(), [point(4.0, 0.0)]) == 30
-}
-
-test "halves of two different cherries can be partners" {
-  pair = [point(10.0, 0.0), point(-10.0, 25.0)]
-  expect cherry_size(closed(), pair) == 90
-  expect cherry_size(strip_and_slide(0.0, 20, -20.0, 21.0), pair) == 40
-  expect cherry_size(strip_and_slide(0.0, 20, -20.0, 25.0), pair) == 0
-}
-
-// The sliver has been pushed 4 mm, so its bare face goes through the middle of this cherry.
-test "the two sides of a sliver of cherry aren't partners" {
-  expect cherry_size(with_sliver(), [point(-5.2, 0.0)]) == 90
 }

@@ -24,6 +24,11 @@ pub fn strip_and_slide(x: F64, width: Width, right: F64, down: F64) -> Cake {
   cake
 }
 
+// A closed seam at x = -10, and then a sliver 0.8 mm thick with a gap of 20 mm beyond it.
+pub fn with_sliver() -> Cake {
+  strip_and_slide(-8.0, 4, -4.0, 0.0).matured().cut(upright_strip(0.8, 20)).rest
+}
+
 pub fn worst_size(flaws: [Flaw]) -> Int { worst(flaws)?.tenths else 0 }
 
 // The chunk that's drawn at a point. That's a top, or else the side that hangs from the nearest

@@ -1,6 +1,7 @@
 // What the neighbor looks for, how much she'll overlook, and what she objects to.
 import ./breaks
 import ./cake { Cake }
+import ./cherries
 import ./flaw { Flaw, Tenths, worst }
 import ./notches
 import ./topping { Topping }
@@ -21,7 +22,7 @@ pub fn tolerance(year: Int) -> Tenths {
 // Everything that's amiss with the cake, however small. Old seams count just as new ones do.
 pub fn inspect(cake: Cake, recipe: Int) -> List<Flaw> {
   (pieces, topping) = (cake.pieces(), Topping(recipe))
-  notches.find(pieces) + breaks.in_icing(pieces, topping) + breaks.in_cherries(pieces, topping)
+  notches.find(pieces) + breaks.find(pieces, topping) + cherries.find(pieces, topping)
 }
 
 // The flaw that she points to, if she objects at all.

@@ -34,8 +34,8 @@ test "seams that nothing was taken from are invisible to her" (recipe: u8, strok
   }
 
   expect notches.find(pieces).is_empty()
-  expect breaks.in_icing(pieces, Topping(recipe)).is_empty()
-  expect breaks.in_cherries(pieces, Topping(recipe)).is_empty()
+  expect breaks.find(pieces, Topping(recipe)).is_empty()
+  expect cherries.find(pieces, Topping(recipe)).is_empty()
 }
 
 test "turning the whole plate changes nothing that she measures" {

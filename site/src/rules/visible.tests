@@ -4,6 +4,7 @@ import random { Rng }
 import ./breaks
 import ./cake { Cake }
 import ./champion
+import ./cherries
 import ./fitting { Grip, settle }
 import ./flaw { Flaw, Kind, worst }
 import ./game { family_recipe }
@@ -131,8 +132,7 @@ test "with nothing eaten, no flaw is larger than the pieces were moved" (recipe:
   var rng = random.new(seed), pieces: List<Piece> = [whole_cake()], moved = 0.0
   for _ in 0..3 {
     moved += jostle(edit pieces, edit rng)
-    flaws =
-      notches.find(pieces) + breaks.in_icing(pieces, topping) + breaks.in_cherries(pieces, topping)
+    flaws = notches.find(pieces) + breaks.find(pieces, topping) + cherries.find(pieces, topping)
     expect F64(worst_size(flaws)) / 10.0 <= moved + 0.051
   }
 }
@@ -181,7 +181,7 @@ test "a break in the icing is no longer than the stretch where none of it shows"
     ends.push(Segment { from: dabs[(i - step).floor_mod(dabs.size)].at, to: dabs[i].at })
   }
 
-  flaws = breaks.in_icing(pieces, topping)
+  flaws = breaks.find(pieces, topping)
   at_ends = flaws.filter(flaw => ends.any(end => end.distance_to(flaw.at) < 1e-6))
   expect F64(worst_size(at_ends)) / 10.0 <= bare + 3.0 * dab_spacing
 }
@@ -231,7 +231,7 @@ test "however seams cross on a line, a break is no larger than the step to where
       steal_beside(dabs[start + 600].at, polar(7.0 * rng.float()), edit pieces, edit rng)
     }
 
-    flaws = breaks.in_icing(pieces, topping)
+    flaws = breaks.find(pieces, topping)
     stretches = stretches_left(dabs[start..start + 1200], pieces)
     for i in 1..stretches.size {
       (before, after) = (stretches[i - 1], stretches[i])
@@ -265,7 +265,7 @@ test "however an old seam lies behind it, a line that stops has no partner" (see
     }
 
     left = divide(pieces, blade).back.filter(it => not it.is_crumb())
-    flaws = breaks.in_icing(left, square)
+    flaws = breaks.find(left, square)
     expect worst_size(flaws.filter(it => distance(it.at, spot) < 25.0)) == 300
   }
 }
@@ -279,7 +279,7 @@ test "seams along whole millimeters, with nothing taken, leave the icing whole" 
       upright = divide([whole_cake()], Line { through: point(x, y), normal: polar(0.0) })
       level =
         divide(upright.front + upright.back, Line { through: point(x, y), normal: polar(pi / 2.0) })
-      expect breaks.in_icing(level.front + level.back, topping) == []
+      expect breaks.find(level.front + level.back, topping) == []
     }
   }
 }
