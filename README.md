@@ -28,11 +28,12 @@ The brief left these open.
 - She overlooks 6.0 mm in the first year, and 0.5 mm less each year, down to 2.0 mm. So a seam that passed once can be caught later, unless you eat it.
 - Flaws are measured to a tenth of a millimeter, up to 30 mm.
   - A **notch** is how far the cake is from a ribbon pulled tight around it, or how far a cut face is from the cake in front of it. A bare face counts for no more than its own length.
-  - A **break in the icing** is how far a line's cut end is from the nearest end across the cut. An end on the same face or the same piece isn't across it. An end that faces back may lie up to 1 mm behind the cut, or farther if the two were across a cut as baked and have slid past each other.
-  - **Where seams cross,** two ends can meet around a corner, so an end also counts for no more than its distance from one whose line it carries on. They have to be on different pieces, with either across the other's cut, now or as baked, and be piped in the same direction or point opposite ways. But a line that has a nearer such end, piped in the same direction, is carried on by that one.
+  - A **break in the icing** is how far a line's cut end is from its nearest partner. Three rules give it partners, and the smallest gap counts.
+    - **Across a cut.** An end on another piece is a partner if it's across the cut, and so not on the same face. An end that faces back may lie up to 1 mm behind the cut. It may lie farther behind if the two are on opposite faces, were across a cut as baked, and have slid past each other.
+    - **Around a corner.** Where seams cross, a line can stop at one seam and go on from the other. Think of each line as drawn with one stroke of a pen, so that each stretch of it has a start and a finish. Two ends on different pieces share a corner if either is across the other's cut, now or as baked. They're then partners if one is a finish and the other a start, or if they point opposite ways. But she won't borrow an end whose own line goes on somewhere nearer, from finish to start around a corner.
+    - **At a nicked bend.** The line is 3 mm wide, so a cut that takes the tip off a bend may only nick it. Two ends that head toward each other, and aren't on opposite faces, count only for the stretch between them where all of that width was cut away.
   - Icing that **meets a seam at a slant** is measured from end to end, along the seam. At 20°, closing a 3 mm strip leaves a break of 8.2 mm, though the line is under 3 mm out of true.
   - A **stray tip of icing** counts like any other end, however small it is. With no partner, that's 30+ mm.
-  - The line is 3 mm wide, so a cut that **takes the tip off a bend** may only nick it. Two ends that head toward each other, and aren't on opposite faces, count only for the stretch between them where all of that width was cut away.
   - A **half cherry** is how far its cut side is from one that faces it on another piece, and counts for no more than its thinner part, or than the length of that side.
 - The pieces that pass are stuck together by next year, and only the knife parts them.
 - The score leaves out the year in which she notices. If the cake passes at 200 g or less, you've won.
