@@ -10,11 +10,15 @@ import ./rules/frame { Frame }
 import ./rules/knife { Knife }
 import ./rules/plane { Point, Segment, angle_between, distance, point, slide, turn_about }
 
-// How near a press has to be to a handle or a chunk, in millimeters of the whole table. It's the
-// same on the screen in the close view. It never takes a press away from a chunk that's under it.
+// How near a press has to be to a handle, the knob or a chunk's top, in millimeters of the whole
+// table. It's the same on the screen in the close view.
 const slack = 12.0
 
-type Hold = new_stroke | knife_from | knife_to | whole_knife | chunk | turn_handle
+// On the whole table, the slack from a chunk's top reaches this many millimeters past the foot of
+// its side. Close up it would stop short of the foot, so those millimeters are allowed there too.
+const slack_at_foot = slack - drop.y
+
+type Hold = new_stroke | knife_from | knife_to | whole_knife | chunk(index: Int) | turn_handle
 
 // `knife` is as it was at the press, so that an interrupted drag can put it back.
 data Drag { pointer: Int, hold: Hold, start: Point, knife: Knife, frame: Frame }
@@ -50,37 +54,39 @@ fn position(event: PointerEvent) -> Point {
 
 fn hold_at(at: Point) -> Hold? {
   if aim.is_cutting { return hold_on_knife(at) }
-  if not play.game.is_mending() { return none }
-  reach = if mend.cake.chunk_seen_at(at, drop) is none { slack } else { handle_radius }
-  if is_on_handle(at, mend.turn_handle, reach) { return :turn_handle }
-  if chunk_at(at) is none { none } else { :chunk }
+  if play.game.is_mending() { hold_on_cake(at) } else { none }
 }
 
-fn is_on_handle(at: Point, handle: Point, reach: F64 = slack) -> Bool {
-  @frame.shows(handle, handle_radius) and distance(at, handle) < reach * @frame.scale()
-}
+fn hold_on_cake(at: Point) -> Hold? {
+  // What's drawn under the press comes first. That's the knob, then a chunk's top, then its side.
+  if is_within(handle_radius, at, mend.turn_handle) { return :turn_handle }
+  if mend.cake.chunk_seen_at(at, drop) is some(index) { return :chunk(index) }
 
-// Close up, the slack doesn't reach the foot of a chunk's side, so that's looked for too.
-fn chunk_at(at: Point) -> Int? {
-  mend.cake.chunk_seen_at(at, drop)
-    else mend.cake.chunk_near(at, slack * @frame.scale())
-    else mend.cake.chunk_near(at - drop, slack - drop.y)
+  // On the bare plate, it's whatever is near, in the same order.
+  if is_within(slack, at, mend.turn_handle) { return :turn_handle }
+  if mend.cake.chunk_near(at, slack * @frame.scale()) is some(index) { return :chunk(index) }
+  :chunk(try mend.cake.chunk_near(at - drop, slack_at_foot))
 }
 
 fn hold_on_knife(at: Point) -> Hold {
   knife = aim.knife
-  if is_on_handle(at, knife.to) { return :knife_to }
-  if is_on_handle(at, knife.from) { return :knife_from }
+  if is_within(slack, at, knife.to) { return :knife_to }
+  if is_within(slack, at, knife.from) { return :knife_from }
   off_line = Segment { from: knife.from, to: knife.to }.distance_to(at)
   band = max(F64(knife.width), slack * @frame.scale())
   if off_line < band / 2.0 { :whole_knife } else { :new_stroke }
+}
+
+// The reach keeps its size on the screen. What's outside the picture can't be taken hold of.
+fn is_within(reach: F64, at: Point, target: Point) -> Bool {
+  @frame.shows(target, handle_radius) and distance(at, target) < reach * @frame.scale()
 }
 
 pub fn press(event: PointerEvent) {
   if @drag is not none or event.button != 0 { return }
   start = position(event)
   hold = hold_at(start) else return
-  if hold == :chunk { mend.choose(chunk_at(start) else return) }
+  if hold is :chunk(index) { mend.choose(index) }
   @drag = Drag { pointer: event.id, hold, start, knife: aim.knife, frame: @frame }
 }
 
@@ -99,7 +105,7 @@ fn follow(drag: Drag, at: Point) {
     :knife_from => aim.place(from + shift, to)
     :knife_to => aim.place(from, to + shift)
     :whole_knife => aim.carry(drag.knife, shift)
-    :chunk => mend.hold(slide(shift))
+    :chunk(_) => mend.hold(slide(shift))
     :turn_handle => {
       mend.hold(turn_about(mend.pivot, angle_between(drag.start - mend.pivot, at - mend.pivot)))
     }
