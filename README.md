@@ -134,4 +134,4 @@ How it looks was checked by eye. The sounds run in the tests, but nobody has lis
 - site/src/picture draws on the canvas.
 - site/src has the state (play, best, aim, mend, rehearsal, visit, readings, closer), the input (pointer, keys) and the views.
 
-It uses Stet's look, icons, dialog, shortcuts, storage and undo. It leaves out extra/gestures, which pans and zooms a whole picture and can't turn anything; extra/zoomable, which takes drags and the arrows for panning and would enlarge the words too; and extra/data_table, since the ledger is four fixed figures and the album is a row of pictures.
+It uses Stet's look, icons, dialog, shortcuts and storage. It leaves out extra/undo, which gives up a step before the game has accepted the move; extra/gestures, which pans and zooms a whole picture and can't turn anything; extra/zoomable, which takes drags and the arrows for panning and would enlarge the words too; and extra/data_table, since the ledger is four fixed figures and the album is a row of pictures.
