@@ -2,10 +2,10 @@
 import ./picture/mouthful { Mouthful }
 import ./play
 import ./rules/cake { Cake }
-import ./rules/fitting { carried, within_reach }
 import ./rules/knife { Knife, Shape, narrowest, widest }
 import ./rules/piece { weigh }
 import ./rules/plane { Point, Segment, distance, point, turn_about }
+import ./rules/tabletop { within_reach }
 import ./sounds
 import ./tween { tween }
 
@@ -67,7 +67,7 @@ pub fn place(from: Point, to: Point) {
 }
 
 pub fn carry(start: Knife, shift: Point) {
-  moved = carried(start, shift)
+  moved = start.carried(shift)
   place(moved.from, moved.to)
 }
 

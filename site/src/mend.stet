@@ -1,9 +1,10 @@
 // Which chunk is chosen, and where it's being held.
 import ./play
-import ./rules/fitting { settle, within_reach }
+import ./rules/fitting { settle }
 import ./rules/game { Game }
 import ./rules/plane { Motion, Point, point, slide, turn_about }
 import ./rules/polygon
+import ./rules/tabletop { within_reach }
 
 var choice = 0
 pub live chosen = @choice % play.game.on_table().chunks.size

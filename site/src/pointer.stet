@@ -5,10 +5,10 @@ import ./mend
 import ./picture/guides { handle_radius }
 import ./picture/still_life { drop }
 import ./play
-import ./rules/fitting { part_within_reach }
 import ./rules/frame { Frame }
 import ./rules/knife { Knife }
 import ./rules/plane { Point, Segment, angle_between, distance, point, slide, turn_about }
+import ./rules/tabletop { part_within_reach }
 
 // How near a press has to be to a handle, the knob or a chunk's top, in millimeters of the whole
 // table. It's the same on the screen in the close view.

@@ -1,10 +1,10 @@
 // Draws what helps the player to aim and to mend. Lines and handles keep their size on the screen.
 import browser
-import ../rules/fitting { table_reach }
 import ../rules/frame { Frame }
 import ../rules/knife { Knife }
 import ../rules/piece { Piece }
 import ../rules/plane { Line, Point, polar }
+import ../rules/tabletop { table_reach }
 import ./drawing { Pen, circle, fill, line, outline, scaled_about, stroke }
 
 const gold = "#ffd166"

@@ -1,36 +1,9 @@
 // Where a chunk ends up when it's pushed. It can't enter another chunk or leave the table, and a
 // flat face that comes close to another one settles against it.
 import ./cake { Cake }
-import ./knife { Knife }
 import ./plane { Motion, Point, Segment, angle_between, point, slide, turn_about }
 import ./polygon
-
-// The table is a square that reaches this far each way from the middle of the plate.
-pub const table_reach = 140.0
-
-// A handle that's within this is wholly on the table.
-const handle_reach = table_reach - 8.0
-
-// The nearest place where a handle can be.
-pub fn within_reach(at: Point) -> Point { at.map(it => it.clamp(-handle_reach, handle_reach)) }
-
-// The part of a stroke where the handles can be, if there is one. It's on the same line.
-pub fn part_within_reach(stroke: Segment) -> Segment? {
-  square = [point(-1.0, -1.0), point(1.0, -1.0), point(1.0, 1.0), point(-1.0, 1.0)]
-  polygon.part_inside(square.map(corner => corner * handle_reach), stroke)
-}
-
-// Moves the knife without turning it. At the table's edge, its far handle gives way along its line.
-pub fn carried(knife: Knife, shift: Point) -> Knife {
-  (from, span) = (within_reach(knife.from + shift), knife.to - knife.from)
-  room = within_reach(from + span) - from
-  var share = 1.0
-  for (fits, wanted) in [(room.x, span.x), (room.y, span.y)] {
-    if wanted.abs() > 1e-6 { share = min(share, fits / wanted) }
-  }
-
-  Knife { ..knife, from, to: from + span * share }
-}
+import ./tabletop { table_reach }
 
 // The crust's edges are shorter than this, so only a cut counts as a face.
 const shortest_face = 12.0

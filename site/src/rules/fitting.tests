@@ -1,6 +1,7 @@
 import ./champion
 import ./helpers { Stroke, upright_strip }
-import ./plane { distance, origin, polar }
+import ./knife { Knife }
+import ./plane { distance, origin }
 
 // Chunk 0 is the right half, and chunk 1 is the left, 20 mm away.
 fn halves() -> Cake { Cake().cut(upright_strip(0.0, 20)).rest }
@@ -36,23 +37,6 @@ test "a wedge closes flush once it's turned to within a couple of degrees" {
   expect polygon.area(cake.matured().chunks[0].hull()).is_near(pieces_area, 30.0)
 }
 
-// Keeping the handles 10 mm apart leaves the tip 122 mm each way.
-test "a knife at any angle can be carried, in steps, until its tip is anywhere on the table" (
-  x: i8,
-  y: i8,
-  degrees: i16,
-) {
-  along = polar(F64(degrees).to_radians())
-  target = point(F64(x), F64(y)) * (122.0 / 128.0)
-  var knife = Knife { shape: :wedge, from: along * -115.0, to: along * 115.0, width: 10 }
-  step = (target - knife.from) / 300.0
-  for _ in 0..300 { knife = carried(knife, step) }
-  expect distance(knife.from, target) < 1e-6
-  expect distance(knife.to, within_reach(knife.to)) < 1e-6
-  expect (knife.to - knife.from).dot(along) > 10.0 - 1e-6
-  expect (knife.to - knife.from).cross(along).abs() < 1e-6
-}
-
 data Shove { chunk: u8, x: i8, y: i8, degrees: i8, grip: Grip }
 
 // This clips one polygon by the other, which isn't how `settle` finds an overlap.
@@ -82,37 +66,5 @@ fn expect_apart_after(take cake: Cake, shoves: [Shove]) {
   for i, outline in outlines {
     expect outline.all(corner => corner.max_abs_component() < 140.001)
     expect outlines[..i].all(other => shared_area(outline, other) < 0.01)
-  }
-}
-
-fn part_of(from: (F64, F64), to: (F64, F64)) -> List<F64>? {
-  part = try part_within_reach(Segment { from: point(from.0, from.1), to: point(to.0, to.1) })
-  [part.from.x, part.from.y, part.to.x, part.to.y].map(it => it.round())
-}
-
-test "a stroke is cut short at the table's edge, at either end" {
-  expect part_of((10.0, 20.0), (-30.0, 40.0)) == some([10.0, 20.0, -30.0, 40.0])
-  expect part_of((172.0, -40.0), (92.0, 0.0)) == some([132.0, -20.0, 92.0, 0.0])
-  expect part_of((0.0, -92.0), (40.0, -172.0)) == some([0.0, -92.0, 20.0, -132.0])
-  expect part_of((150.0, -40.0), (135.0, 40.0)) is none
-}
-
-test "what's kept of a stroke is on its line, and is all of it that a handle can reach" (
-  a: i8,
-  b: i8,
-  c: i8,
-  d: i8,
-) {
-  drawn = Segment { from: point(F64(a), F64(b)) * 1.7, to: point(F64(c), F64(d)) * 1.7 }
-  reachable = drawn.samples(5.0).filter(at => at.max_abs_component() < 131.999)
-  kept = part_within_reach(drawn) else {
-    expect reachable.is_empty()
-    return
-  }
-
-  expect reachable.all(at => kept.distance_to(at) < 1e-6)
-  expect (kept.to - kept.from).dot(drawn.to - drawn.from) >= -1e-6
-  for end in [kept.from, kept.to] {
-    expect drawn.distance_to(end) < 1e-6 and end.max_abs_component() < 132.000001
   }
 }

@@ -1,6 +1,6 @@
 // The square of the table that the picture shows, and the part of the picture that's on the screen.
-import ./fitting { table_reach }
 import ./plane { Point, distance, origin, polar }
+import ./tabletop { table_reach }
 
 // An arrow's middle is this far inside the picture's edge, and this far from any other arrow's.
 // Both are in millimeters of the whole table.

@@ -1,6 +1,7 @@
 // The two cuts that free a portion.
 import json { Json }
 import ./plane { Line, Motion, Point, Segment, point }
+import ./tabletop { within_reach }
 
 pub type Shape = strip | wedge
 pub Shape is Json
@@ -43,4 +44,16 @@ pub fn Knife.wedge_degrees(self) -> F64 {
 
 pub fn Knife.moved(self, motion: Motion) -> Knife {
   Knife { ..self, from: motion.apply(@from), to: motion.apply(@to) }
+}
+
+// Moves the knife without turning it. At the table's edge, its far handle gives way along its line.
+pub fn Knife.carried(self, shift: Point) -> Knife {
+  (from, span) = (within_reach(@from + shift), @to - @from)
+  room = within_reach(from + span) - from
+  var share = 1.0
+  for (fits, wanted) in [(room.x, span.x), (room.y, span.y)] {
+    if wanted.abs() > 1e-6 { share = min(share, fits / wanted) }
+  }
+
+  Knife { ..self, from, to: from + span * share }
 }
