@@ -10,8 +10,9 @@ import ./picture/textures { Textures }
 import ./play
 import ./pointer
 import ./readings { in_millimeters, risk_of }
-import ./rules/frame { top_to_show, whole_table }
+import ./rules/frame { whole_table }
 import ./rules/plane { Point }
+import ./rules/scrolling { top_to_show }
 import ./visit
 
 // The canvas has enough pixels for a dense screen, and CSS scales it down to fit.

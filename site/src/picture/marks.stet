@@ -1,5 +1,6 @@
 // Rings the flaws that matter, says how large they are, and points to those that are out of sight.
 import browser
+import ../rules/arrows { arrow_to }
 import ../rules/frame { Frame }
 import ../rules/plane { Motion, Point, point }
 import ./drawing { Pen, circle, fill, outline, scaled_about, stroke }
@@ -19,7 +20,7 @@ pub fn draw_marks(pen: Pen, marks: [Mark], frame: Frame) {
 
   var arrows = List<Point>()
   for mark in marks {
-    at = frame.arrow_to(mark.at, arrows) else continue
+    at = arrow_to(frame, mark.at, arrows) else continue
     scaled_about(pen, at, frame.scale(), () => draw_arrow(pen, at, mark))
     arrows.push(at)
   }
