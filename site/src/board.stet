@@ -36,7 +36,7 @@ fn shown_aim() -> Aim? {
 
 fn shown_grasp() -> Grasp? {
   if aim.is_cutting or not play.game.is_mending() { return none }
-  Grasp { hull: mend.cake.chunks[mend.chosen].hull(), handle: mend.turn_handle }
+  Grasp { hull: mend.cake.chunks[mend.chosen].hull(), knob: mend.knob }
 }
 
 fn shown_marks() -> List<Mark> {

@@ -18,7 +18,7 @@ pub live cake = @shown.on_table()
 
 live resting_hull = play.game.on_table().chunks[@chosen].hull()
 pub live pivot = polygon.center(@resting_hull)
-pub live turn_handle = within_reach((@held else Motion {}).apply(resting_handle()))
+pub live knob = within_reach((@held else Motion {}).apply(resting_knob()))
 
 fn with_drag(wanted: Motion?) -> Game {
   var game = copy play.game
@@ -26,8 +26,8 @@ fn with_drag(wanted: Motion?) -> Game {
   game
 }
 
-// The handle sticks out on the side that's away from the rest of the cake.
-fn resting_handle() -> Point {
+// The knob sticks out on the side that's away from the rest of the cake.
+fn resting_knob() -> Point {
   outward = (@pivot - play.game.on_table().center()).normalize() else point(1.0, 0.0)
   extent = @resting_hull.map(corner => (corner - @pivot).dot(outward)).max() else 0.0
   @pivot + outward * (extent + 17.0)
@@ -44,7 +44,7 @@ pub fn let_go() {
   if @held.take() is some(wanted) { play.push(@chosen, wanted, :hand) }
 }
 
-pub fn put_back() { @held = none }
+pub fn cancel_drag() { @held = none }
 
 pub fn nudge(shift: Point) { play.push(@chosen, slide(shift), :key) }
 

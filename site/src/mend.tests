@@ -34,7 +34,7 @@ test "the half that's pressed is the one that moves" {
   expect sight_at(tab, -97.0, 0.0) == :pale and sight_at(tab, 97.0, 0.0) == :cake
 }
 
-test "turning clockwise, by the handle or the button, opens the top of the gap" {
+test "turning clockwise, by the knob or the button, opens the top of the gap" {
   tab = after_eating()
   expect sight_at(tab, 9.0, -75.0) == :cake
   drag(tab, (117.0, 0.0), (117.0, 10.0))

@@ -2,7 +2,7 @@
 import ./aim
 import ./closer
 import ./mend
-import ./picture/guides { handle_radius }
+import ./picture/guides { disc_radius }
 import ./picture/still_life { drop }
 import ./play
 import ./rules/frame { Frame }
@@ -18,9 +18,9 @@ const slack = 12.0
 // its side. Close up it would stop short of the foot, so those millimeters are allowed there too.
 const slack_at_foot = slack - drop.y
 
-type Hold = new_stroke | knife_from | knife_to | whole_knife | chunk(index: Int) | turn_handle
+type Hold = new_stroke | knife_from | knife_to | whole_knife | chunk(index: Int) | knob
 
-// `knife` is as it was at the press, so that an interrupted drag can put it back.
+// `knife` is as it was at the press, so that an interrupted drag can restore it.
 data Drag { pointer: Int, hold: Hold, start: Point, knife: Knife, frame: Frame }
 
 var drag: Drag? = none
@@ -59,11 +59,11 @@ fn hold_at(at: Point) -> Hold? {
 
 fn hold_on_cake(at: Point) -> Hold? {
   // What's drawn under the press comes first. That's the knob, then a chunk's top, then its side.
-  if is_within(handle_radius, at, mend.turn_handle) { return :turn_handle }
+  if is_within(disc_radius, at, mend.knob) { return :knob }
   if mend.cake.chunk_seen_at(at, drop) is some(index) { return :chunk(index) }
 
   // On the bare plate, it's whatever is near, in the same order.
-  if is_within(slack, at, mend.turn_handle) { return :turn_handle }
+  if is_within(slack, at, mend.knob) { return :knob }
   if mend.cake.chunk_near(at, slack * @frame.scale()) is some(index) { return :chunk(index) }
   :chunk(try mend.cake.chunk_near(at - drop, slack_at_foot))
 }
@@ -79,7 +79,7 @@ fn hold_on_knife(at: Point) -> Hold {
 
 // The reach keeps its size on the screen. What's outside the picture can't be taken hold of.
 fn is_within(reach: F64, at: Point, target: Point) -> Bool {
-  @frame.shows(target, handle_radius) and distance(at, target) < reach * @frame.scale()
+  @frame.shows(target, disc_radius) and distance(at, target) < reach * @frame.scale()
 }
 
 pub fn press(event: PointerEvent) {
@@ -106,7 +106,7 @@ fn follow(drag: Drag, at: Point) {
     :knife_to => aim.place(from, to + shift)
     :whole_knife => aim.carry(drag.knife, shift)
     :chunk(_) => mend.hold(slide(shift))
-    :turn_handle => {
+    :knob => {
       mend.hold(turn_about(mend.pivot, angle_between(drag.start - mend.pivot, at - mend.pivot)))
     }
   }
@@ -128,5 +128,5 @@ pub fn release(event: PointerEvent) {
 pub fn cancel() {
   ended = @drag.take() else return
   aim.place(ended.knife.from, ended.knife.to)
-  mend.put_back()
+  mend.cancel_drag()
 }

@@ -65,7 +65,7 @@ pub fn scaled_about(pen: Pen, at: Point, scale: F64, draw: fn()) {
 }
 
 // Wipes the canvas, and sets it up to show `reach` millimeters each way from its middle.
-pub fn start_over(pen: Pen, reach: F64) {
+pub fn wipe(pen: Pen, reach: F64) {
   half = F64(pen.canvas.width) / 2.0
   pen.reset_transform()
   pen.clear_rect(0, 0, 2.0 * half, 2.0 * half)

@@ -1,4 +1,4 @@
-// Draws what helps the player to aim and to mend. Lines and handles keep their size on the screen.
+// Draws what helps the player to aim and to mend. All of it keeps its size on the screen.
 import browser
 import ../rules/frame { Frame }
 import ../rules/knife { Knife }
@@ -10,7 +10,8 @@ import ./drawing { Pen, circle, fill, line, outline, scaled_about, stroke }
 const gold = "#ffd166"
 const ink = "#35231a"
 
-pub const handle_radius = 6.0
+// The knife's two handles and the knob are each drawn on a gold disc.
+pub const disc_radius = 6.0
 
 // The knife, and the portion that it would take.
 pub data Aim { knife: Knife, portion: List<Piece>, is_allowed: Bool }
@@ -34,7 +35,7 @@ pub fn draw_aim(pen: Pen, aim: Aim, frame: Frame) {
 
   for at in [aim.knife.from, aim.knife.to] {
     scaled_about(pen, at, frame.scale(), () => {
-      draw_handle(pen, at)
+      draw_disc(pen, at)
       circle(pen, at, 1.5)
       fill(pen, ink)
     })
@@ -50,17 +51,17 @@ fn draw_blade(pen: Pen, blade: Line, behind: F64, scale: F64) {
   pen.set_line_dash(List<F64>())
 }
 
-// The chunk that's chosen, with the handle that turns it.
-pub data Grasp { hull: List<Point>, handle: Point }
+// The chunk that's chosen, with the knob that turns it.
+pub data Grasp { hull: List<Point>, knob: Point }
 
 pub fn draw_grasp(pen: Pen, grasp: Grasp, frame: Frame) {
   outline(pen, [grasp.hull])
   stroke(pen, "rgb(255 209 102 / 0.85)", 0.55 * frame.scale())
-  scaled_about(pen, grasp.handle, frame.scale(), () => draw_knob(pen, grasp.handle))
+  scaled_about(pen, grasp.knob, frame.scale(), () => draw_knob(pen, grasp.knob))
 }
 
 fn draw_knob(pen: Pen, at: Point) {
-  draw_handle(pen, at)
+  draw_disc(pen, at)
   pen.begin_path()
   pen.arc(at.x, at.y, 3.0, 0.3, 5.0)
   stroke(pen, ink, 0.9)
@@ -68,8 +69,8 @@ fn draw_knob(pen: Pen, at: Point) {
   fill(pen, ink)
 }
 
-fn draw_handle(pen: Pen, at: Point) {
-  circle(pen, at, handle_radius)
+fn draw_disc(pen: Pen, at: Point) {
+  circle(pen, at, disc_radius)
   fill(pen, gold)
   stroke(pen, ink, 0.8)
 }

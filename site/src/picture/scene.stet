@@ -3,7 +3,7 @@ import browser
 import ../rules/cake { Cake }
 import ../rules/frame { Frame }
 import ../rules/plane { Point }
-import ./drawing { Pen, start_over }
+import ./drawing { Pen, wipe }
 import ./guides { Aim, Grasp, draw_aim, draw_grasp }
 import ./inspection { draw_accusation, draw_glass }
 import ./marks { Mark, draw_marks }
@@ -24,7 +24,7 @@ pub data Scene {
 
 pub fn draw(pen: Pen, scene: Scene, textures: Textures) {
   frame = scene.frame
-  start_over(pen, frame.reach)
+  wipe(pen, frame.reach)
   pen.translate(-frame.middle.x, -frame.middle.y)
   draw_table(pen, scene, textures)
   if scene.grasp is some(grasp) { draw_grasp(pen, grasp, frame) }
@@ -42,7 +42,7 @@ fn draw_table(pen: Pen, scene: Scene, textures: Textures) {
 
 // The cake by itself, in the middle of a small canvas.
 pub fn draw_keepsake(pen: Pen, cake: Cake, textures: Textures) {
-  start_over(pen, 114.0)
+  wipe(pen, 114.0)
   pen.translate(-cake.center().x, -cake.center().y - 4.0)
   draw_pieces(pen, cake.pieces(), textures)
 }

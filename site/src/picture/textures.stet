@@ -6,7 +6,7 @@ import random { Rng }
 import ../rules/piece { baked_radius }
 import ../rules/plane { Point, origin, point }
 import ../rules/topping { Topping, cherry_radius, icing_width }
-import ./drawing { Pen, circle, fill, outline, oval, start_over, stroke }
+import ./drawing { Pen, circle, fill, outline, oval, stroke, wipe }
 
 const reach = baked_radius + 2.0
 
@@ -27,7 +27,7 @@ fn blank(pixels: Int) -> Pen? {
   canvas.width = pixels
   canvas.height = pixels
   pen = try canvas.get_context("2d")
-  start_over(pen, reach)
+  wipe(pen, reach)
   pen
 }
 
