@@ -3,13 +3,13 @@ import ./best
 import ./board { Board }
 import ./closer
 import ./gauges { Gauges }
+import ./hints
 import ./keys
 import ./ledger { Ledger }
 import ./menu { Menu }
 import ./outcome { NextStep, Outcome }
 import ./play
 import ./portrait { Neighbor }
-import ./readings
 import ./rehearsal { RehearsalCard }
 import ./sounds
 import ./tools { Tools }
@@ -20,7 +20,7 @@ import ./visit
 claim never uses Storage.set except [
   play.make,
   best.offer,
-  readings.show,
+  hints.switch,
   sounds.toggle,
   closer.toggle,
 ]

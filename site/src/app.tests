@@ -119,7 +119,7 @@ fn expect_still_through(tab: BrowserTab, places: [(F64, F64)]) {
   tab.pointer_up()
 }
 
-// Between them, the places bring up short and long weights, hints and measurements. Each of the
+// Between them, the places bring up short and long weights, advice and measurements. Each of the
 // three layouts gets some of the sizes.
 test "on a screen of any size, no drag moves the picture" {
   set_time_limit(3m)

@@ -2,6 +2,7 @@
 import browser
 import page
 import ./aim
+import ./hints
 import ./mend
 import ./picture/guides { Aim, Grasp }
 import ./picture/marks { Mark }
@@ -40,7 +41,7 @@ fn shown_grasp() -> Grasp? {
 }
 
 fn shown_marks() -> List<Mark> {
-  if not readings.are_shown or visit.phase != :carving or aim.mouthful is not none { return [] }
+  if not hints.are_on or visit.phase != :carving or aim.mouthful is not none { return [] }
   readings.marks.map(it => Mark {
     at: it.at,
     label: in_millimeters(it.tenths),

@@ -1,4 +1,5 @@
 // The worst flaw of each kind, beside the neighbor's tolerance.
+import ./hints
 import ./play
 import ./readings { in_millimeters }
 import ./rules/flaw { Kind }
@@ -16,8 +17,8 @@ pub view Gauges() {
       <input
         type="checkbox"
         role="switch"
-        checked={readings.are_shown}
-        on.change={readings.show(checked)}
+        checked={hints.are_on}
+        on.change={hints.switch(checked)}
       />
       "Hints"
     </label>
@@ -29,7 +30,7 @@ pub view Gauges() {
 
 // The tolerance is halfway along the bar.
 view Gauge(kind: Kind) {
-  live tenths = if readings.are_shown { Int(readings.worst_of(kind)?.tenths else 0) } else { 0 }
+  live tenths = if hints.are_on { Int(readings.worst_of(kind)?.tenths else 0) } else { 0 }
   live risk = readings.risk_of(@tenths)
 
   <li class="gauge risk-{@risk.name}">
@@ -38,7 +39,7 @@ view Gauge(kind: Kind) {
       <div style.width="{min(50 * @tenths / play.game.tolerance(), 100)}%"></div>
     </div>
     <span class="size">
-      if readings.are_shown { {in_millimeters(@tenths)} } else { "?" }
+      if hints.are_on { {in_millimeters(@tenths)} } else { "?" }
     </span>
     <span class="sr-only">{@risk.note}</span>
   </li>

@@ -1,5 +1,5 @@
 // What the neighbor would make of the cake as it lies now.
-import storage
+import ./hints
 import ./mend
 import ./play
 import ./rules/flaw { Flaw, Kind, ruler, worst }
@@ -15,17 +15,11 @@ pub table Risk | note: Str {
   now          | "She'll see it"
 }
 
-// A player can turn the readings off, and judge by eye.
-live setting = storage.slot("hints", true)
-pub live are_shown = @setting.value
-
-pub fn show(is_wanted: Bool) { @setting.set(is_wanted) }
-
 live flaws = neighbor.inspect(mend.cake, play.game.recipe)
 
 // Whether the hints say that she would object.
 pub live gives_warning =
-  @are_shown and neighbor.objection(@flaws, play.game.tolerance()) is not none
+  hints.are_on and neighbor.objection(@flaws, play.game.tolerance()) is not none
 
 // The flaws that are worth marking, the worst first.
 pub live marks = spaced_out(@flaws.filter(it => risk_of(it.tenths) != :safe))

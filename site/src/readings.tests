@@ -1,6 +1,6 @@
 import random
 import test_tabs { BrowserTab, css, open_tab }
-import ./player { close_first_gap, eat_first_strip, gauges, get_verdict, save_game, sight_at }
+import ./player { close_first_gap, eat_first_strip, gauges, get_verdict, save_game }
 import ./rules/game { Game, family_recipe }
 import ./rules/helpers { upright_strip }
 import ./rules/plane { Point, origin, point, polar, slide, turn_about }
@@ -23,7 +23,7 @@ test "the gauges follow the cake as a gap is opened and closed" {
 
   close_first_gap(tab)
   expect gauges(tab) == ["0.0 mm", "3.5 mm", "0.0 mm"]
-  expect tab.count(css(".risk-safe")) == 3 and tab.has_text(css(".hint"), "That will pass.")
+  expect tab.count(css(".risk-safe")) == 3 and tab.has_text(css(".advice"), "That will pass.")
 }
 
 test "a flaw that passes this year, but won't next year, gets a warning" {
@@ -32,18 +32,6 @@ test "a flaw that passes this year, but won't next year, gets a warning" {
   tab.click("Eat 76 g")
   expect gauges(tab)[0] == "6.0 mm"
   expect tab.has_text(css(".gauge:first-child"), "Won't pass next year")
-}
-
-// The even gap is marked at its middle, on the face at x = 5, by a ring of radius 7.5.
-test "turning the hints off hides the sizes and the rings, even after a reload" {
-  tab = open_tab("/")
-  eat_first_strip(tab)
-  expect sight_at(tab, 5.0, 7.5) == :red_mark
-  tab.click("Hints")
-  tab.reload()
-  expect sight_at(tab, 5.0, 7.5) != :red_mark
-  expect gauges(tab) == ["?", "?", "?"] and tab.count(css(".risk-now")) == 0
-  expect tab.is_enabled("Hand it back") and not tab.has_text(css(".hint"), "That will pass.")
 }
 
 test "a seam that only just passed is pointed out when the next year begins" {

@@ -241,7 +241,7 @@ test "whatever is being held, her verdict on the real cake is the one that the r
   rehearse_first_strip(tab)
   close_first_gap(tab)
   start_drag(tab, (from, 0.0), to)
-  (sizes, would_pass) = (gauges(tab), tab.has_text(css(".hint"), "That would pass"))
+  (sizes, would_pass) = (gauges(tab), tab.has_text(css(".advice"), "That would pass"))
   expect sizes != closed and would_pass == (to.0 == 52.0)
 
   tab.press_in("Do it for real", "enter")

@@ -16,11 +16,11 @@
 
 .width span { text-align: end; font-variant-numeric: tabular-nums }
 
-/* The hint keeps the height of its longest words, so that the button under it and the picture stay
+/* The advice keeps the height of its longest words, so that the button under it and the picture stay
    still as they change. */
-.hint { display: grid; min-height: 2lh; margin: 0; color: var(--soft-ink); font-size: 0.875rem; line-height: 1.35 }
-.hint::after { content: attr(data-longest); visibility: hidden }
-.hint span, .hint::after { grid-area: 1 / 1 }
+.advice { display: grid; min-height: 2lh; margin: 0; color: var(--soft-ink); font-size: 0.875rem; line-height: 1.35 }
+.advice::after { content: attr(data-longest); visibility: hidden }
+.advice span, .advice::after { grid-area: 1 / 1 }
 
 .portion { display: grid; grid-template-columns: 3fr 2fr; gap: 0.5rem }
 .rehearsals-left { margin: -0.3rem 0 -0.4rem; color: var(--soft-ink); font-size: 0.8rem; text-align: end }

@@ -2,13 +2,14 @@
 import icons { Icon }
 import ./aim
 import ./closer
+import ./hints
 import ./mend
 import ./play
 import ./readings
 import ./rules/game { smallest_portion }
 import ./rules/knife { Shape, narrowest, widest }
 
-// Each tool's usual hint is also its longest.
+// Each tool's usual advice is also its longest.
 const how_to_aim =
   "Drag across the cake to aim. Pick a place where both sides of the cut look alike."
 
@@ -70,7 +71,7 @@ view Cutting() {
     />
     <span>{@width_text}</span>
   </div>
-  <p class="hint" data-longest={how_to_aim}><span>{cutting_hint()}</span></p>
+  <p class="advice" data-longest={how_to_aim}><span>{cutting_advice()}</span></p>
   <div class="portion">
     if play.game.is_rehearsing() {
       <button class="primary" disabled={aim.refusal is not none} on.click={aim.lift_out()}>
@@ -85,7 +86,7 @@ view Cutting() {
   </div>
 }
 
-fn cutting_hint() -> Text {
+fn cutting_advice() -> Text {
   room = play.game.room()
   match aim.refusal {
     some(:too_small) if aim.grams == 0 => "The knife is missing the cake. Drag a line across it."
@@ -105,14 +106,14 @@ view Pushing() {
     <button on.click={mend.turn(-1.0)}><Icon name={icons.rotate_ccw}/>"Turn left"</button>
     <button on.click={mend.turn(1.0)}><Icon name={icons.rotate_cw}/>"Turn right"</button>
   </div>
-  <p class="hint" data-longest={how_to_push}><span>{pushing_hint()}</span></p>
+  <p class="advice" data-longest={how_to_push}><span>{pushing_advice()}</span></p>
   <button class="undo" disabled={not play.can_undo} on.click={play.undo_push()}>
     <Icon name={icons.undo_2}/>"Undo"
   </button>
 }
 
-fn pushing_hint() -> Text {
-  if readings.are_shown and not readings.gives_warning {
+fn pushing_advice() -> Text {
+  if hints.are_on and not readings.gives_warning {
     if play.game.is_rehearsing() { return "That would pass, if you did it for real." }
     return "That will pass. The neater it is, the more years it will last."
   }

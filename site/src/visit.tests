@@ -64,7 +64,7 @@ test "a cake that's held closed passes, if it's handed back before the drag ends
   tab = open_tab("/")
   eat_first_strip(tab)
   start_drag(tab, (50.0, 0.0), (35.0, 0.0))
-  expect tab.has_text(css(".hint"), "That will pass.")
+  expect tab.has_text(css(".advice"), "That will pass.")
   tab.press_in("Hand it back", "enter")
   wait(2s)
   expect tab.is_visible("She took it back as whole")
@@ -79,7 +79,7 @@ test "whatever is being held, her verdict is the one that the hints gave" {
   eat_first_strip(tab)
   if is_closed { close_first_gap(tab) }
   start_drag(tab, (from, 0.0), to)
-  (sizes, will_pass) = (gauges(tab), tab.has_text(css(".hint"), "That will pass."))
+  (sizes, will_pass) = (gauges(tab), tab.has_text(css(".advice"), "That will pass."))
 
   tab.press_in(css(".hand-back"), "enter")
   tab.pointer_up()
