@@ -1,13 +1,27 @@
 import random
 import test_tabs { BrowserTab, css, open_tab, wait }
 import ./player {
-  aim_strip, eat_first_strip, finger_down, finger_move, gauges, get_verdict, open_screen,
-  pass_first_year, point_at, save_game,
+  aim_strip, close_first_gap, eat_first_strip, finger_down, finger_move, gauges, get_verdict,
+  ledger, open_screen, pass_first_year, point_at, save_game, sight_at,
 }
 import ./rules/champion
 import ./screen { close_view, whole_view }
 
 with test_tabs
+
+test "a first year goes as README.md shows it" {
+  tab = open_tab("/")
+  expect tab.is_visible("10 mm")
+  eat_first_strip(tab)
+  expect gauges(tab) == ["10.0 mm", "10.6 mm", "4.0 mm"]
+  expect tab.is_visible("She overlooks up to 6.0 mm") and sight_at(tab, 5.0, 7.5) == :red_mark
+  close_first_gap(tab)
+  expect gauges(tab) == ["0.0 mm", "3.5 mm", "0.0 mm"] and tab.is_enabled("Hand it back")
+  get_verdict(tab)
+  expect tab.is_visible("She took it back as whole") and ledger(tab)[0] == "127 g"
+  tab.click("On to year 2")
+  expect tab.texts(css(".year")) == ["Year 2"]
+}
 
 test "the page fits a phone, a tablet and a laptop" {
   tab = open_tab("/")
