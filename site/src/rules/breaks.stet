@@ -39,12 +39,13 @@ pub fn find(pieces: [Piece], topping: Topping) -> List<Flaw> {
 fn LooseEnd.gap_across_cut(self, ends: [LooseEnd]) -> F64 {
   var gap = F64(ruler)
   for other in ends {
-    if other.piece == @piece { continue }
+    apart = distance(@at(), other.at())
+    if apart >= gap or other.piece == @piece { continue }
 
     // A later cut can run between the two ends at a seam, and a push along it can then slide them
     // past each other. They were across it as baked, unlike the ends at an old seam behind it.
     if other.lies_across(self) or (@is_opposite(other) and other.was_baked_across(self)) {
-      gap = min(gap, distance(@at(), other.at()))
+      gap = apart
     }
   }
 
@@ -75,9 +76,9 @@ fn LooseEnd.gap_around_corner(self, stops: [Stop]) -> F64 {
 fn LooseEnd.distance_to_sequel(self, ends: [LooseEnd]) -> F64 {
   var nearest = F64(ruler)
   for other in ends {
-    if @is_finish != other.is_finish and @shares_corner_with(other) {
-      nearest = min(nearest, distance(@at(), other.at()))
-    }
+    if @is_finish == other.is_finish { continue }
+    apart = distance(@at(), other.at())
+    if apart < nearest and @shares_corner_with(other) { nearest = apart }
   }
 
   nearest
