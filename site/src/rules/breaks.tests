@@ -51,7 +51,7 @@ test "two ends that have slid past each other are still partners" {
 
 // One line comes from the right, and ends on an upright cut at (0, 0.5). The other comes from the
 // upper left, and once it's pushed, it ends on a level cut at (0.5, 0).
-test "two ends that meet around a corner are partners, whichever way they were piped" {
+test "two ends that meet around a corner are partners, whichever way they were drawn" {
   level = [point(-10.0, 0.5), point(40.0, 0.5), point(40.0, 40.0), point(-10.0, 40.0)]
   slanted = [point(-69.5, -20.0), point(-39.5, 10.0), point(-90.0, 10.0), point(-90.0, -20.0)]
   topping = Topping { loops: [level[..], each(slanted[..], slanted.reversed())], cherries: [] }
